@@ -1,0 +1,25 @@
+# Notes
+
+## Open questions
+SPEC.md is a brief, and real agreements differ on each of these. Check them against the agreement
+before relying on a figure.
+
+1. **How does the rate rise with price?** We take it to rise in steps. The price at which a sale is
+   valued picks one rate, which applies to all of that sale. Sliding and marginal scales, and rates
+   set by a period's average price, aren't supported.
+2. **At which rate does a deduction count, when sales have different rates?** We spread deductions
+   over the sales in proportion to their value.
+3. **How much of a cost of the whole mine does the land bear?** We take the land's share of the
+   mine's sales by value, since tonnes of one product and ounces of another can't be added.
+4. **Is the minimum payment an advance on later royalties?** We take it as a floor for one
+   statement's period. Neither a top-up nor an unused deduction carries forward.
+5. **Can a sale or a cost be negative, as a credit note is?** We refuse one. Enter the final figures
+   of the sale or the cost that it corrects.
+
+## Rules that must always hold
+1. A sale to a related company is never valued below its benchmark.
+2. We're paid on all the production from our land, and on nobody else's.
+3. Only deductions named in the agreement reduce the royalty, and never by more than their caps.
+4. A higher price never gets a lower rate.
+5. We're never owed less than the minimum payment.
+6. The listed differences add up exactly to the gap between the company's figure and ours.
