@@ -1,0 +1,69 @@
+// Exact numbers, and the only places where they're rounded.
+
+// A sum in the agreement's currency. Only a difference can be negative.
+pub type Money = Decimal(2)
+pub type Amount = Money where it >= 0
+
+// A quantity is in whichever unit the product is priced in, such as tonnes or ounces.
+pub type Units = Decimal(4)
+pub type Quantity = Units where it >= 0
+
+type PerUnit = Decimal(4)
+pub type Price = PerUnit where it >= 0
+
+type Percentage = Decimal(4)
+pub type Percent = Percentage where 0 <= it <= 100
+
+// A value or a total doesn't fit in its type, which for Money is over 92 million billion.
+pub data TooLarge {}
+
+pub TooLarge is Shown {
+  fn text(self) -> Text { "the figures are too large to add up" }
+}
+
+// A quantity's units times a price's units are millionths of a cent.
+const parts_per_cent = 1_000_000
+
+// Whether the value is at least the exact, unrounded worth of the quantity at the price.
+pub spec fn covers(value: Money, quantity: Quantity, price: Price) -> Bool {
+  value.units * 1_000_000 >= quantity.units * price.units
+}
+
+// Rounds up, so that not even a fraction of a cent takes a sale below its benchmark.
+pub fn value_of(quantity: Quantity, price: Price) -> Amount {
+  claim fails == (quantity.units * price.units > Int.max_value() * 1_000_000)
+  claim if succeeds { covers(result, quantity, price) }
+  claim if succeeds {
+    (result.units - 1) * 1_000_000 < quantity.units * price.units
+  }
+
+  cents = quantity.units.mul_div(price.units, parts_per_cent, :ceiling) else fail TooLarge {}
+  Money.units(cents)
+}
+
+pub fn percent_of(amount: Amount, percent: Percent, rounding: Round) -> Amount {
+  claim result <= amount
+
+  whole: Percent = 100
+  amount.mul_div_decimal(percent, whole, rounding) else never
+}
+
+// The share of an amount that goes with a part of a whole, to the nearest cent. If the whole is
+// nothing, so is the share.
+pub fn share_of(amount: Amount, part: Amount, whole: Amount) -> Amount {
+  require part <= whole
+  claim result <= amount
+
+  if whole == 0 { return 0 }
+  amount.mul_div_decimal(part, whole, :half_up) else never
+}
+
+pub fn add(a: Amount, b: Amount) -> Amount { a.checked_add(b) else fail TooLarge {} }
+
+pub fn total<T>(items: [T], amount: pure fn(T) -> Amount) -> Amount {
+  claim if succeeds { result == items.sum(amount) }
+
+  var sum: Amount = 0
+  for item in items { sum = add(sum, amount(item)) }
+  sum
+}
