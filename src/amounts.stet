@@ -8,10 +8,10 @@ pub type Amount = Money where it >= 0
 pub type Units = Decimal(4)
 pub type Quantity = Units where it >= 0
 
-type PerUnit = Decimal(4)
+pub type PerUnit = Decimal(4)
 pub type Price = PerUnit where it >= 0
 
-type Percentage = Decimal(4)
+pub type Percentage = Decimal(4)
 pub type Percent = Percentage where 0 <= it <= 100
 
 // A value or a total doesn't fit in its type, which for Money is over 92 million billion.
