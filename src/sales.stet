@@ -1,0 +1,126 @@
+// Finds how much of a sale came from the agreement's land, and its value and royalty.
+import json { Json }
+import time { YearMonth }
+import ./agreement { Agreement }
+import ./amounts { Amount, Percent, Price, Quantity, TooLarge }
+import ./problem { Problem }
+
+// One of the mine's sales, whichever land it came from.
+pub data Sale is Json {
+  id: Text,
+  month: YearMonth,
+  product: Text,
+  // This has no default, so that a related sale can't escape its benchmark by an omission.
+  is_related: Bool,
+  price: Price,
+  // Together, these are all that was sold.
+  sources: Sources,
+  // This is none if the company's statement leaves the sale out.
+  reported: Reported? = none,
+}
+
+pub type Sources = List<Source> where it.size > 0, "can't be empty"
+pub data Source { area: Text, quantity: Quantity }
+
+// The quantity that the company counted as the land's, and the rate that it applied.
+pub data Reported { quantity: Quantity, percent: Percent }
+
+// By product, and then by month.
+pub type Benchmarks = Map<Text, Map<YearMonth, Price>>
+
+// The royalty on a quantity, before deductions.
+pub type Working {
+  pub readonly quantity: Quantity,
+  pub readonly price: Price,
+  pub readonly percent: Percent,
+  pub readonly value: Amount,
+  pub readonly royalty: Amount,
+}
+  claim amounts.covers(@value, @quantity, @price)
+  claim @royalty == amounts.percent_of(@value, @percent, :half_up)
+
+pub fn Working.new(quantity: Quantity, price: Price, percent: Percent) -> Working {
+  value = amounts.value_of(quantity, price)
+  Working { quantity, price, percent, value, royalty: amounts.percent_of(value, percent, :half_up) }
+}
+
+pub data ValuedSale {
+  sale: Sale,
+  // This includes what came from other land.
+  whole_value: Amount,
+  // This is none if nothing in the sale came from the agreement's land.
+  on_land: Working?,
+}
+
+pub fn ValuedSale.land_value(self) -> Amount { @on_land?.value else 0 }
+pub fn ValuedSale.royalty(self) -> Amount { @on_land?.royalty else 0 }
+
+// Whether a related company's purchase from the land is valued at its benchmark or above.
+pub spec fn ValuedSale.meets_benchmark(self, benchmarks: Benchmarks) -> Bool {
+  not @sale.is_related
+    or (benchmarks.get(@sale.product) is some(prices)
+      and prices.get(@sale.month) is some(benchmark)
+      and (@on_land is not some(working)
+        or amounts.covers(working.value, working.quantity, benchmark)))
+}
+
+// Whether the quantity that's paid on is exactly what came from the land.
+pub spec fn ValuedSale.isolates(self, land: [Text]) -> Bool {
+  (@on_land?.quantity else 0).units
+    == @sale.sources.sum(source => if land.has(source.area) { source.quantity.units } else { 0 })
+}
+
+// Whether the rate is the agreement's, for the price at which the sale is valued.
+pub spec fn ValuedSale.follows_rates(self, terms: Agreement) -> Bool {
+  @on_land is not some(working)
+    or (terms.rates.get(@sale.product) is some(scale)
+      and agreement.is_rate_at(scale, working.price, working.percent))
+}
+
+pub fn value_sale(
+  sale: Sale,
+  terms: Agreement,
+  other_land: [Text],
+  benchmarks: Benchmarks,
+) -> ValuedSale {
+  claim if succeeds { result.sale == sale }
+  claim if succeeds { result.meets_benchmark(benchmarks) }
+  claim if succeeds { result.isolates(terms.land) }
+  claim if succeeds { result.follows_rates(terms) }
+
+  // A misspelled area would otherwise take its production off the land.
+  for source in sale.sources {
+    if not terms.land.has(source.area) and not other_land.has(source.area) {
+      fail Problem.unknown_area(sale.id, source.area)
+    }
+  }
+
+  price = fair_price(sale, benchmarks)
+  whole_value = amounts.value_of(quantity_from(sale.sources, _ => true), price)
+  quantity = quantity_from(sale.sources, area => terms.land.has(area))
+  if quantity == 0 { return ValuedSale { sale, whole_value, on_land: none } }
+
+  scale = terms.rates.get(sale.product) else fail Problem.no_rates(sale.id, sale.product)
+  ValuedSale {
+    sale,
+    whole_value,
+    on_land: Working(quantity, price, agreement.rate_at(scale, price)),
+  }
+}
+
+fn fair_price(sale: Sale, benchmarks: Benchmarks) -> Price {
+  if not sale.is_related { return sale.price }
+
+  benchmark = benchmarks.get(sale.product)?.get(sale.month)
+    else fail Problem.no_benchmark(sale.id, sale.product, sale.month)
+  max(sale.price, benchmark)
+}
+
+fn quantity_from(sources: [Source], is_counted: pure fn(Str) -> Bool) -> Quantity {
+  var sum: Quantity = 0
+  for source in sources {
+    if is_counted(source.area) { sum = sum.checked_add(source.quantity) else fail TooLarge {} }
+  }
+
+  sum
+}

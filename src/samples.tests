@@ -1,0 +1,35 @@
+// Small inputs that the tests share.
+import time { YearMonth }
+import ./agreement { Agreement, Cap, Step }
+import ./amounts { Price, Quantity }
+import ./sales { Benchmarks, Sale, Source }
+
+pub const july = YearMonth { year: 2026, month: 7 }
+pub const august = YearMonth { year: 2026, month: 8 }
+
+// Ore pays 2%, or 5% from a price of 100. Freight is capped at 10% of value.
+pub fn terms() -> Agreement {
+  Agreement {
+    land: ["east", "west"],
+    rates: Map.of_pairs([
+      ("ore", [Step { from_price: 0, percent: 2 }, Step { from_price: 100, percent: 5 }]),
+    ]),
+    deductions: Map.of_pairs([("freight", Cap { max_percent_of_value: 10 }), ("port", Cap {})]),
+    minimum_payment: 0,
+  }
+}
+
+// Ore's benchmark is 100 in July, and there's none for August.
+pub fn benchmarks() -> Benchmarks { Map.of_pairs([("ore", Map.of_pairs([(july, Price(100))]))]) }
+
+// An arm's-length sale of ore in July, which the company left out of its statement.
+pub fn sale(quantity: Quantity, price: Price, area: Str = "east") -> Sale {
+  Sale {
+    id: "S1",
+    month: july,
+    product: "ore",
+    is_related: false,
+    price,
+    sources: [Source { area, quantity }],
+  }
+}
