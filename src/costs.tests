@@ -1,11 +1,7 @@
-import ./samples
+import ./samples { cost }
 
 // The land has a quarter of the mine's sales.
 const value = SalesValue { land: 1000, mine: 4000 }
-
-fn cost(category: Str, claimed: Amount, whole_mine_cost: Amount? = none) -> Cost {
-  Cost { category, claimed, whole_mine_cost }
-}
 
 fn allowed(costs: [Cost]) -> Amount { allow(costs, samples.terms(), value).allowed }
 

@@ -1,7 +1,9 @@
 // Small inputs that the tests share.
 import time { YearMonth }
 import ./agreement { Agreement, Cap, Step }
-import ./amounts { Price, Quantity }
+import ./amounts { Amount, Price, Quantity }
+import ./costs { Cost }
+import ./royalty { Case }
 import ./sales { Benchmarks, Sale, Source }
 
 pub const july = YearMonth { year: 2026, month: 7 }
@@ -32,4 +34,25 @@ pub fn sale(quantity: Quantity, price: Price, area: Str = "east") -> Sale {
     price,
     sources: [Source { area, quantity }],
   }
+}
+
+pub fn cost(category: Str, claimed: Amount, whole_mine_cost: Amount? = none) -> Cost {
+  Cost { category, claimed, whole_mine_cost }
+}
+
+// Numbers the sales from S1.
+pub fn case_of(sold: [Sale], claimed: [Cost] = [], company_royalty: Amount = 0) -> Case {
+  Case {
+    title: "Sample",
+    company_royalty,
+    agreement: terms(),
+    other_land: ["other"],
+    benchmarks: benchmarks(),
+    sales: List.filled_by(sold.size, i => Sale { ..sold[i], id: "S{i + 1}" }),
+    costs: copy claimed,
+  }
+}
+
+pub fn with_minimum(case: Case, minimum_payment: Amount) -> Case {
+  Case { ..case, agreement: Agreement { ..case.agreement, minimum_payment } }
 }

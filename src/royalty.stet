@@ -1,0 +1,105 @@
+// The library's entry point. Build a Case, or read one from JSON, and call `recalculate`.
+import json { Json }
+import ./agreement { Agreement }
+import ./amounts { Amount, TooLarge }
+import ./costs { Cost, Deductions, SalesValue }
+import ./problem { Problem }
+import ./sales { Benchmarks, Sale, ValuedSale }
+import ./totals { Totals }
+
+// One royalty statement, and all that's needed to test it.
+pub data Case is Json {
+  title: Text,
+  company_royalty: Amount,
+  agreement: Agreement,
+  // The mine's areas that the agreement doesn't cover.
+  other_land: List<Text> = [],
+  benchmarks: Benchmarks = Map(),
+  sales: List<Sale>,
+  costs: List<Cost>,
+}
+
+pub data Recalculation {
+  // In the case's order.
+  sales: List<ValuedSale>,
+  deductions: Deductions,
+  totals: Totals,
+  owed: Amount,
+}
+
+pub fn recalculate(case: Case) -> Recalculation fails Problem | TooLarge {
+  spec terms = case.agreement
+
+  // Every sale is counted once, for the land's part, at a fair value and the agreement's rate.
+  claim if succeeds { are_valued(result.sales, case.sales, case) }
+  claim if succeeds {
+    result.totals.value == result.sales.sum(sale => sale.land_value())
+  }
+
+  claim if succeeds {
+    result.totals.gross_royalty == result.sales.sum(sale => sale.royalty())
+  }
+
+  // Only named costs are deducted, within their caps.
+  claim if succeeds { result.totals.deductions == result.deductions.allowed }
+  claim if succeeds {
+    result.totals.deductions.units <= costs.named_total(case.costs, terms)
+  }
+
+  claim if succeeds { result.deductions.keep_to(terms, result.totals.value) }
+
+  // Nothing else lowers what's owed, and the minimum holds.
+  claim if succeeds {
+    result.owed == max(result.totals.royalty(), terms.minimum_payment)
+  }
+
+  refuse_ambiguity(case)
+  valued = value_sales(case)
+  value = SalesValue {
+    land: amounts.total(valued, sale => sale.land_value()),
+    mine: amounts.total(valued, sale => sale.whole_value),
+  }
+
+  deductions = costs.allow(case.costs, case.agreement, value)
+  ours = Totals {
+    value: value.land,
+    gross_royalty: amounts.total(valued, sale => sale.royalty()),
+    deductions: deductions.allowed,
+  }
+
+  owed = max(ours.royalty(), case.agreement.minimum_payment)
+  Recalculation { sales: valued, deductions, totals: ours, owed }
+}
+
+fn refuse_ambiguity(case: Case) {
+  for area in case.other_land {
+    if case.agreement.land.has(area) { fail Problem.area_listed_twice(area) }
+  }
+
+  var ids = Set<Text>()
+  for sale in case.sales {
+    if not ids.add(sale.id) { fail Problem.sale_listed_twice(sale.id) }
+  }
+}
+
+spec fn are_valued(valued: [ValuedSale], sold: [Sale], case: Case) -> Bool {
+  valued.size == sold.size and every i in 0..sold.size {
+    valued[i].sale == sold[i]
+      and valued[i].isolates(case.agreement.land)
+      and valued[i].meets_benchmark(case.benchmarks)
+      and valued[i].follows_rates(case.agreement)
+  }
+}
+
+fn value_sales(case: Case) -> List<ValuedSale> {
+  claim if succeeds { are_valued(result, case.sales, case) }
+
+  var valued = List<ValuedSale>()
+  for at, sale in case.sales {
+    invariant are_valued(valued, case.sales[..at], case)
+
+    valued.push(sales.value_sale(sale, case.agreement, case.other_land, case.benchmarks))
+  }
+
+  valued
+}

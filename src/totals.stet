@@ -1,0 +1,19 @@
+import ./amounts { Amount }
+
+// The three figures that decide a royalty, before the minimum payment.
+pub data Totals { value: Amount, gross_royalty: Amount, deductions: Amount }
+
+// Deductions are spread over the sales by value, so they take the same fraction off the royalty as
+// they do off the value.
+pub fn Totals.royalty(self) -> Amount {
+  spec exact_times_value = @gross_royalty.units * (@value.units - @deductions.units)
+
+  claim result <= @gross_royalty
+  claim if @deductions >= @value { result == 0 }
+  claim if @deductions < @value {
+    -@value.units <= 2 * (result.units * @value.units - exact_times_value) <= @value.units
+  }
+
+  if @deductions >= @value { return 0 }
+  amounts.share_of(@gross_royalty, @value - @deductions, @value)
+}
