@@ -65,6 +65,9 @@ pub fn allow(costs: [Cost], terms: Agreement, value: SalesValue) -> Deductions {
   claim if succeeds { result.keep_to(terms, value.land) }
   claim if succeeds { result.allowed.units <= named_total(costs, terms) }
   claim if succeeds { result.allowed <= value.land }
+  claim if succeeds {
+    result.before_overall_cap == result.categories.sum(each => each.allowed)
+  }
 
   categories = review_all(costs, terms, value)
   before_overall_cap = amounts.total(categories, category => category.allowed)

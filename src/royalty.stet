@@ -2,6 +2,7 @@
 import json { Json }
 import ./agreement { Agreement }
 import ./amounts { Amount, TooLarge }
+import ./bridge { Difference }
 import ./costs { Cost, Deductions, SalesValue }
 import ./problem { Problem }
 import ./sales { Benchmarks, Sale, ValuedSale }
@@ -25,6 +26,8 @@ pub data Recalculation {
   deductions: Deductions,
   totals: Totals,
   owed: Amount,
+  // The bridge from the company's figure to what's owed.
+  differences: List<Difference>,
 }
 
 pub fn recalculate(case: Case) -> Recalculation fails Problem | TooLarge {
@@ -53,6 +56,11 @@ pub fn recalculate(case: Case) -> Recalculation fails Problem | TooLarge {
     result.owed == max(result.totals.royalty(), terms.minimum_payment)
   }
 
+  // The differences add up exactly to the gap.
+  claim if succeeds {
+    result.differences.sum(difference => difference.amount) == result.owed - case.company_royalty
+  }
+
   refuse_ambiguity(case)
   valued = value_sales(case)
   value = SalesValue {
@@ -67,8 +75,10 @@ pub fn recalculate(case: Case) -> Recalculation fails Problem | TooLarge {
     deductions: deductions.allowed,
   }
 
-  owed = max(ours.royalty(), case.agreement.minimum_payment)
-  Recalculation { sales: valued, deductions, totals: ours, owed }
+  minimum = case.agreement.minimum_payment
+  owed = max(ours.royalty(), minimum)
+  differences = bridge.build(case.company_royalty, minimum, valued, deductions).finish(minimum)
+  Recalculation { sales: valued, deductions, totals: ours, owed, differences }
 }
 
 fn refuse_ambiguity(case: Case) {

@@ -50,6 +50,8 @@ pub data ValuedSale {
   whole_value: Amount,
   // This is none if nothing in the sale came from the agreement's land.
   on_land: Working?,
+  // The company's version, which is none if it counted nothing as the land's.
+  as_reported: Working?,
 }
 
 pub fn ValuedSale.land_value(self) -> Amount { @on_land?.value else 0 }
@@ -98,14 +100,23 @@ pub fn value_sale(
   price = fair_price(sale, benchmarks)
   whole_value = amounts.value_of(quantity_from(sale.sources, _ => true), price)
   quantity = quantity_from(sale.sources, area => terms.land.has(area))
-  if quantity == 0 { return ValuedSale { sale, whole_value, on_land: none } }
+  as_reported = sale.as_reported()
+  if quantity == 0 {
+    return ValuedSale { sale, whole_value, on_land: none, as_reported }
+  }
 
   scale = terms.rates.get(sale.product) else fail Problem.no_rates(sale.id, sale.product)
   ValuedSale {
     sale,
     whole_value,
     on_land: Working(quantity, price, agreement.rate_at(scale, price)),
+    as_reported,
   }
+}
+
+fn Sale.as_reported(self) -> Working? {
+  reported = try @reported
+  if reported.quantity == 0 { none } else { Working(reported.quantity, @price, reported.percent) }
 }
 
 fn fair_price(sale: Sale, benchmarks: Benchmarks) -> Price {

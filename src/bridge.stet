@@ -1,0 +1,193 @@
+// Explains the gap between the company's figure and ours. It starts from the company's own
+// workings, corrects one thing at a time, and lists how far each correction moves the royalty.
+import ./amounts { Amount, Money, Percent, Price, Quantity }
+import ./costs { Category, Deductions }
+import ./sales { ValuedSale, Working }
+import ./totals { Totals }
+
+// The amount is positive if it raises what's owed. It's zero for a correction that turns out not to
+// matter, such as a wrong price when costs take all the value anyway.
+pub data Difference { reason: Reason, amount: Money }
+
+pub type Reason =
+  // The company's figure doesn't follow from its own quantities, prices, rates and costs.
+  | company_arithmetic(workings: Amount)
+  // The company's workings came to less than the minimum, so it stated the minimum.
+  | company_top_up(workings: Amount)
+  | not_reported(sale: Text, actual: Quantity)
+  | land_quantity(sale: Text, reported: Quantity, actual: Quantity)
+  | related_price(sale: Text, invoiced: Price, benchmark: Price)
+  | rate(sale: Text, applied: Percent, agreed: Percent)
+  | not_named(category: Text, disallowed: Amount)
+  | other_lands_share(category: Text, disallowed: Amount)
+  | over_cap(category: Text, disallowed: Amount)
+  | over_overall_cap(disallowed: Amount)
+  | over_sales_value(disallowed: Amount)
+  | minimum_payment(minimum: Amount)
+
+pub type Bridge {
+  pub readonly company_royalty: Amount,
+  // With the corrections so far.
+  pub readonly totals: Totals,
+  differences: List<Difference>,
+}
+  claim @differences.sum(difference => difference.amount) == @totals.royalty() - @company_royalty
+
+// Whether only the totals have changed since `before`, and by these numbers of cents.
+spec fn Bridge.has_moved(self, before: Bridge, value: Int, gross: Int, deductions: Int) -> Bool {
+  @company_royalty == before.company_royalty
+    and @totals.value.units == before.totals.value.units + value
+    and @totals.gross_royalty.units == before.totals.gross_royalty.units + gross
+    and @totals.deductions.units == before.totals.deductions.units + deductions
+}
+
+// Makes every correction but the minimum payment. No line is a balancing item: the totals arrive at
+// ours by the corrections alone.
+pub fn build(
+  company_royalty: Amount,
+  minimum: Amount,
+  sold: [ValuedSale],
+  deductions: Deductions,
+) -> Bridge {
+  proved require deductions.before_overall_cap
+    == deductions.categories.sum(category => category.allowed)
+  claim if succeeds { result.company_royalty == company_royalty }
+  claim if succeeds { result.totals.value == sold.sum(sale => sale.land_value()) }
+  claim if succeeds {
+    result.totals.gross_royalty == sold.sum(sale => sale.royalty())
+  }
+
+  claim if succeeds { result.totals.deductions == deductions.allowed }
+
+  reported = Totals {
+    value: amounts.total(sold, sale => value_in(sale.as_reported)),
+    gross_royalty: amounts.total(sold, sale => royalty_in(sale.as_reported)),
+    deductions: amounts.total(deductions.categories, category => category.claimed),
+  }
+
+  var bridge = start(company_royalty, minimum, reported)
+  bridge.correct_sales(sold)
+  bridge.correct_deductions(deductions)
+  bridge
+}
+
+// Returns the differences, with a last one if it takes a top-up to reach the minimum.
+pub fn Bridge.finish(take self, minimum: Amount) -> List<Difference> {
+  claim result.sum(difference => difference.amount)
+    == max(old @totals.royalty(), minimum) - old @company_royalty
+
+  top_up = minimum - @totals.royalty()
+  var differences = @differences
+  if top_up > 0 {
+    differences.push(Difference { reason: :minimum_payment(minimum), amount: top_up })
+  }
+
+  differences
+}
+
+fn start(company_royalty: Amount, minimum: Amount, reported: Totals) -> Bridge {
+  workings = reported.royalty()
+  var differences = List<Difference>()
+  if workings != company_royalty {
+    is_top_up = workings < minimum and company_royalty == minimum
+    differences.push(Difference {
+      reason: if is_top_up { :company_top_up(workings) } else { :company_arithmetic(workings) },
+      amount: workings - company_royalty,
+    })
+  }
+
+  Bridge { company_royalty, totals: reported, differences }
+}
+
+spec fn Bridge.has_corrected(self, before: Bridge, sold: [ValuedSale]) -> Bool {
+  value = sold.sum(sale => sale.land_value()) - sold.sum(sale => value_in(sale.as_reported))
+  gross = sold.sum(sale => sale.royalty()) - sold.sum(sale => royalty_in(sale.as_reported))
+  @has_moved(before, value.units, gross.units, 0)
+}
+
+fn Bridge.correct_sales(edit self, sold: [ValuedSale]) {
+  claim if succeeds { @has_corrected(old self, sold) }
+
+  for at, sale in sold {
+    invariant @has_corrected(old self, sold[..at])
+
+    @correct_sale(sale)
+  }
+}
+
+fn Bridge.correct_sale(edit self, valued: ValuedSale) {
+  spec value = valued.land_value() - value_in(valued.as_reported)
+  spec gross = valued.royalty() - royalty_in(valued.as_reported)
+  claim if succeeds { @has_moved(old self, value.units, gross.units, 0) }
+
+  id = valued.sale.id
+  match (valued.as_reported, valued.on_land) {
+    (none, none) => {}
+    (none, some(ours)) => @rework(:not_reported(id, ours.quantity), none, ours)
+    (some(theirs), none) => @rework(:land_quantity(id, theirs.quantity, 0), theirs, none)
+    (some(theirs), some(ours)) => {
+      isolated = Working(ours.quantity, theirs.price, theirs.percent)
+      revalued = Working(ours.quantity, ours.price, theirs.percent)
+      @rework(:land_quantity(id, theirs.quantity, ours.quantity), theirs, isolated)
+      @rework(:related_price(id, theirs.price, ours.price), isolated, revalued)
+      @rework(:rate(id, theirs.percent, ours.percent), revalued, ours)
+    }
+  }
+}
+
+spec fn disallowed_cents(categories: [Category]) -> Int {
+  (categories.sum(each => each.claimed) - categories.sum(each => each.allowed)).units
+}
+
+fn Bridge.correct_deductions(edit self, deductions: Deductions) {
+  spec overall = deductions.before_overall_cap - deductions.allowed
+  claim @has_moved(old self, 0, 0, -disallowed_cents(deductions.categories) - overall.units)
+
+  for at, category in deductions.categories {
+    invariant @has_moved(old self, 0, 0, -disallowed_cents(deductions.categories[..at]))
+
+    @correct_category(category)
+  }
+
+  over_cap: Amount = deductions.before_overall_cap - deductions.after_overall_cap
+  over_value: Amount = deductions.after_overall_cap - deductions.allowed
+  @disallow(:over_overall_cap(over_cap), over_cap)
+  @disallow(:over_sales_value(over_value), over_value)
+}
+
+fn Bridge.correct_category(edit self, category: Category) {
+  if not category.is_named {
+    unnamed: Amount = category.claimed - category.allowed
+    return @disallow(:not_named(category.name, unnamed), unnamed)
+  }
+
+  off_land: Amount = category.claimed - category.on_land
+  over_cap: Amount = category.on_land - category.allowed
+  @disallow(:other_lands_share(category.name, off_land), off_land)
+  @disallow(:over_cap(category.name, over_cap), over_cap)
+}
+
+// Replaces one sale's part in the totals.
+fn Bridge.rework(edit self, take reason: Reason, before: Working?, after: Working?) {
+  if before == after { return }
+
+  @move_to(reason, Totals {
+    value: amounts.add(@totals.value - value_in(before), value_in(after)),
+    gross_royalty: amounts.add(@totals.gross_royalty - royalty_in(before), royalty_in(after)),
+    deductions: @totals.deductions,
+  })
+}
+
+fn Bridge.disallow(edit self, take reason: Reason, amount: Amount) {
+  if amount > 0 {
+    @move_to(reason, Totals { ..@totals, deductions: @totals.deductions - amount })
+  }
+}
+
+fn Bridge.move_to(edit self, take reason: Reason, corrected: Totals) {
+  @differences.push(Difference { reason, amount: corrected.royalty() - @totals.royalty() })
+  @totals = corrected
+}
+
+fn value_in(working: Working?) -> Amount { working?.value else 0 }
+fn royalty_in(working: Working?) -> Amount { working?.royalty else 0 }
