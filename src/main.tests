@@ -1,0 +1,47 @@
+// These tests run the real main on a simulated machine.
+import server/scenarios { CommandResult, run_command }
+
+const example: [u8] = embed "../examples/red-range.json"
+const example_report: [u8] = embed "../examples/red-range.txt"
+
+fn with_case(case: Str, scene: fn()) {
+  scenarios.run(main, autostart: false, files: [("case.json", case)], scene)
+}
+
+test "the example's report is printed" with scenarios {
+  with_case(example.utf8_lossy(), () => {
+    expect run_command("case.json") == CommandResult { stdout: example_report.utf8_lossy() }
+  })
+}
+
+// Each of these is one edit to the example.
+table Mistake    | right: Str            | wrong: Str       | message: Str {
+  misspelled_cap | "max_amount"          | "max_amuont"     | `"agreement.deductions.*": line 15: max_amuont isn't allowed here. Did you mean max_amount?`
+  no_relation    | `"is_related": true,` | ""               | `"sales[1].is_related": is needed`
+  two_benchmarks | `"2026-08": 125`      | `"2026-07": 125` | `"benchmarks.*.*, line 21": appears twice`
+  no_benchmark   | `"2026-08": 125`      | `"2026-06": 125` | `sale S-2 is to a related company, and "iron ore" has no benchmark for 2026-08`
+  negative_cost  | "800000"              | "-8"             | `"costs[0].claimed": must be at least 0`
+  part_of_a_cent | "800000"              | "8.001"          | `"costs[0].claimed": must have at most 2 digits after the point`
+  rate_over_100  | `"percent": 3`        | `"percent": 101` | `"agreement.rates.*[2].percent, line 10": must be 0 to 100`
+  no_rates       | `"iron ore": [`       | `"gold": [`      | `sale S-1 comes from the land, and the agreement has no rates for "iron ore"`
+  unknown_area   | `["ML 207"]`          | `["ML 208"]`     | `sale S-3 comes from "ML 207", which is in neither agreement.land nor other_land`
+  area_twice     | `["ML 207"]`          | `["ML 101"]`     | `"ML 101" is in both agreement.land and other_land`
+  sale_twice     | "S-3"                 | "S-1"            | "sale S-1 is listed twice"
+  too_large      | `"price": 110`        | `"price": 9e14`  | "the figures are too large to add up"
+}
+
+test "a mistake in the case is named, and no figure is printed" with scenarios {
+  mistake = each(Mistake.all)
+  with_case(example.utf8_lossy().replace(mistake.right, mistake.wrong), () => {
+    expect run_command("case.json")
+      == CommandResult { exit_code: 1, stderr: "royalty: {mistake.message}\n" }
+  })
+}
+
+test "a missing file or argument exits with 2" with scenarios {
+  with_case("", () => {
+    expect run_command("x")
+      == CommandResult { exit_code: 2, stderr: "royalty: \"x\": no such file or folder\n" }
+    expect run_command("").exit_code == 2
+  })
+}
