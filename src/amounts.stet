@@ -43,6 +43,9 @@ pub fn value_of(quantity: Quantity, price: Price) -> Amount {
 
 pub fn percent_of(amount: Amount, percent: Percent, rounding: Round) -> Amount {
   claim result <= amount
+  claim if rounding is :half_up {
+    -500_000 < result.units * 1_000_000 - amount.units * percent.units <= 500_000
+  }
 
   whole: Percent = 100
   amount.mul_div_decimal(percent, whole, rounding) else never

@@ -44,9 +44,15 @@ spec fn are_distinct(categories: [Category]) -> Bool {
   }
 }
 
+// Whether the category is allowed no more than was claimed under its own name.
+spec fn Category.is_backed_by(self, costs: [Cost]) -> Bool {
+  @allowed <= costs.filter(cost => cost.category == @name).sum(cost => cost.claimed)
+}
+
 // Whether each category is counted once, and no cap is passed.
-pub spec fn Deductions.keep_to(self, terms: Agreement, land_value: Amount) -> Bool {
+pub spec fn Deductions.keep_to(self, terms: Agreement, costs: [Cost], land_value: Amount) -> Bool {
   @categories.all(category => category.keeps_to(terms, land_value))
+    and @categories.all(category => category.is_backed_by(costs))
     and are_distinct(@categories)
     and @allowed <= @categories.sum(category => category.allowed)
     and terms.overall_cap.permits(@allowed, land_value)
@@ -62,7 +68,7 @@ spec fn named_cents(cost: Cost, terms: Agreement) -> Int {
 }
 
 pub fn allow(costs: [Cost], terms: Agreement, value: SalesValue) -> Deductions {
-  claim if succeeds { result.keep_to(terms, value.land) }
+  claim if succeeds { result.keep_to(terms, costs, value.land) }
   claim if succeeds { result.allowed.units <= named_total(costs, terms) }
   claim if succeeds { result.allowed <= value.land }
   claim if succeeds {
@@ -82,6 +88,7 @@ pub fn allow(costs: [Cost], terms: Agreement, value: SalesValue) -> Deductions {
 
 fn review_all(costs: [Cost], terms: Agreement, value: SalesValue) -> List<Category> {
   claim if succeeds { result.all(category => category.keeps_to(terms, value.land)) }
+  claim if succeeds { result.all(category => category.is_backed_by(costs)) }
   claim if succeeds { are_distinct(result) }
   claim if succeeds {
     result.sum(category => category.allowed.units) <= named_total(costs, terms)
@@ -93,6 +100,7 @@ fn review_all(costs: [Cost], terms: Agreement, value: SalesValue) -> List<Catego
   for at, group in groups {
     invariant categories.size == at and every i in 0..at { categories[i].name == groups[i].key }
     invariant categories.all(category => category.keeps_to(terms, value.land))
+    invariant categories.all(category => category.is_backed_by(costs))
     invariant categories.sum(category => category.allowed.units)
       <= groups[..at].sum(done => named_total(done.value, terms))
 
@@ -106,6 +114,7 @@ fn review_all(costs: [Cost], terms: Agreement, value: SalesValue) -> List<Catego
 fn review(name: Str, costs: [Cost], terms: Agreement, value: SalesValue) -> Category {
   proved require every cost in costs { cost.category == name }
   claim if succeeds { result.name == name and result.keeps_to(terms, value.land) }
+  claim if succeeds { result.allowed <= costs.sum(cost => cost.claimed) }
   claim if succeeds { result.allowed.units <= named_total(costs, terms) }
 
   claimed = amounts.total(costs, cost => cost.claimed)

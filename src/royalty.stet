@@ -49,7 +49,9 @@ pub fn recalculate(case: Case) -> Recalculation fails Problem | TooLarge {
     result.totals.deductions.units <= costs.named_total(case.costs, terms)
   }
 
-  claim if succeeds { result.deductions.keep_to(terms, result.totals.value) }
+  claim if succeeds {
+    result.deductions.keep_to(terms, case.costs, result.totals.value)
+  }
 
   // Nothing else lowers what's owed, and the minimum holds.
   claim if succeeds {
@@ -97,6 +99,7 @@ spec fn are_valued(valued: [ValuedSale], sold: [Sale], case: Case) -> Bool {
     valued[i].sale == sold[i]
       and valued[i].isolates(case.agreement.land)
       and valued[i].meets_benchmark(case.benchmarks)
+      and valued[i].is_fairly_priced(case.benchmarks)
       and valued[i].follows_rates(case.agreement)
   }
 }

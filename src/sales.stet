@@ -37,6 +37,7 @@ pub type Working {
   pub readonly royalty: Amount,
 }
   claim amounts.covers(@value, @quantity, @price)
+  claim (@value.units - 1) * 1_000_000 < @quantity.units * @price.units
   claim @royalty == amounts.percent_of(@value, @percent, :half_up)
 
 pub fn Working.new(quantity: Quantity, price: Price, percent: Percent) -> Working {
@@ -66,6 +67,16 @@ pub spec fn ValuedSale.meets_benchmark(self, benchmarks: Benchmarks) -> Bool {
         or amounts.covers(working.value, working.quantity, benchmark)))
 }
 
+// Whether the price is the invoiced one, or else a related company's higher benchmark.
+pub spec fn ValuedSale.is_fairly_priced(self, benchmarks: Benchmarks) -> Bool {
+  working = @on_land else return true
+  if not @sale.is_related { return working.price == @sale.price }
+
+  benchmarks.get(@sale.product) is some(prices)
+    and prices.get(@sale.month) is some(benchmark)
+    and working.price == max(@sale.price, benchmark)
+}
+
 // Whether the quantity that's paid on is exactly what came from the land.
 pub spec fn ValuedSale.isolates(self, land: [Text]) -> Bool {
   (@on_land?.quantity else 0).units
@@ -87,6 +98,7 @@ pub fn value_sale(
 ) -> ValuedSale {
   claim if succeeds { result.sale == sale }
   claim if succeeds { result.meets_benchmark(benchmarks) }
+  claim if succeeds { result.is_fairly_priced(benchmarks) }
   claim if succeeds { result.isolates(terms.land) }
   claim if succeeds { result.follows_rates(terms) }
 
