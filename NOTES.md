@@ -23,3 +23,26 @@ before relying on a figure.
 4. A higher price never gets a lower rate.
 5. We're never owed less than the minimum payment.
 6. The listed differences add up exactly to the gap between the company's figure and ours.
+
+## Other rules
+- A sale's value is rounded up to the cent, so that rounding can't take it below its benchmark. A
+  percentage cap is rounded down. Royalties and shares go to the nearest cent, with halves going up.
+- The company's workings are redone with that same rounding, and with deductions spread in the same
+  way. If it did either differently, the effect is in the bridge's first line, along with any other
+  part of its figure that its workings don't explain.
+- If the company stated exactly the minimum and its workings come to less, that first line is called
+  its top-up.
+- Mistakes in the landowners' favour are corrected too. A correction is listed even if it moves the
+  royalty by nothing.
+- An arm's-length sale keeps its price, even below the benchmark.
+- A related sale from other land is also revalued, and needs a benchmark, since it affects the land's
+  share of the mine's costs.
+- The company is never allowed more of a cost than it claimed, and deductions stop at the value of
+  the land's sales.
+- Names have to match exactly, including capitals. A cost category that doesn't match is disallowed,
+  and shows in the bridge.
+- A case is refused if it has an unknown or repeated field, an area that's in neither list or in
+  both, a repeated sale id, a missing benchmark, a product from the land that has no rates, or a
+  value or total above about 92 million billion (or 922 trillion, for a sale's quantity).
+- A sale's month only picks its benchmark. Every sale and cost that's entered is taken to be in the
+  statement's period, and in one currency.
