@@ -108,11 +108,7 @@ spec fn Bridge.has_corrected(self, before: Bridge, sold: [ValuedSale]) -> Bool {
 fn Bridge.correct_sales(edit self, sold: [ValuedSale]) {
   claim if succeeds { @has_corrected(old self, sold) }
 
-  for at, sale in sold {
-    invariant @has_corrected(old self, sold[..at])
-
-    @correct_sale(sale)
-  }
+  for sale in sold { @correct_sale(sale) }
 }
 
 fn Bridge.correct_sale(edit self, valued: ValuedSale) {

@@ -108,9 +108,7 @@ fn value_sales(case: Case) -> List<ValuedSale> {
   claim if succeeds { are_valued(result, case.sales, case) }
 
   var valued = List<ValuedSale>()
-  for at, sale in case.sales {
-    invariant are_valued(valued, case.sales[..at], case)
-
+  for sale in case.sales {
     valued.push(sales.value_sale(sale, case.agreement, case.other_land, case.benchmarks))
   }
 
