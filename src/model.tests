@@ -1,83 +1,74 @@
 // Compares the library with a plain model on generated cases, and looks for ways in which a company
 // could lower what it owes.
-import ./agreement { Agreement, Cap }
-import ./amounts { Amount, Money, Percent, PerUnit, Price, Quantity, TooLarge, Units }
-import ./royalty { Case, recalculate }
+import ./amounts { Amount, Price, Quantity, TooLarge }
+import ./royalty { recalculate }
 import ./sales { Reported, Sale, Source }
 import ./samples { case_of, cost, sale }
-
-// Ten-thousandths, up to 200. That spans the sample benchmark and step, which are both at 100.
-type Fine = Int where 0 <= it <= 2_000_000
-type Cents = Int where 0 <= it <= 500_000
-type Kind = freight | port | fines
-
-data Deal { ours: Fine, theirs: Fine, price: Fine, is_related: Bool, reported: (Fine, Percent)? }
-data Bill { kind: Kind, claimed: Cents, whole_mine: Cents? }
-
-data Story {
-  deals: List<Deal>,
-  bills: List<Bill>,
-  overall_cap: Cents?,
-  minimum: Cents,
-  stated: Cents,
-}
-
-fn Deal.to_sale(self) -> Sale {
-  Sale {
-    ..sale(0, PerUnit.units(@price)),
-    is_related: @is_related,
-    sources: [
-      Source { area: "east", quantity: Units.units(@ours) },
-      Source { area: "other", quantity: Units.units(@theirs) },
-    ],
-    reported: @reported.map(((quantity, percent)) => {
-      Reported { quantity: Units.units(quantity), percent }
-    }),
-  }
-}
-
-fn money(cents: Cents) -> Amount { Money.units(cents) }
-
-fn Story.to_case(self) -> Case {
-  bills = @bills.map(bill => cost(bill.kind.name, money(bill.claimed), bill.whole_mine.map(money)))
-  case = case_of(@deals.map(deal => deal.to_sale()), bills, money(@stated))
-  terms = Agreement {
-    ..case.agreement,
-    overall_cap: Cap { max_amount: @overall_cap.map(money) },
-    minimum_payment: money(@minimum),
-  }
-
-  Case { ..case, agreement: terms }
-}
+import ./stories { Bill, Cents, Deal, Kind, Limit, Story, money }
 
 fn Story.owed(self) -> Amount { recalculate(@to_case()).owed }
 
+// The model works in whole numbers, with none of the library's code.
 fn nearest(top: Int, bottom: Int) -> Int {
   if bottom == 0 { 0 } else { (2 * top + bottom) / (2 * bottom) }
 }
 
-// The sample terms, worked in whole cents with none of the library's code.
-fn Story.modelled_cents(self) -> Int {
-  var land = 0, mine = 0, gross = 0
-  for deal in @deals {
-    price = if deal.is_related and deal.price < 1_000_000 { 1_000_000 } else { deal.price }
-    value = (deal.ours * price + 999_999) / 1_000_000
-    land += value
-    mine += ((deal.ours + deal.theirs) * price + 999_999) / 1_000_000
-    gross += nearest(value * if price >= 1_000_000 { 5 } else { 2 }, 100)
-  }
+data Row { quantity: Int, price: Int, points: Int }
 
-  var freight = 0, port = 0
-  for bill in @bills {
-    share = if bill.whole_mine is some(whole) { nearest(whole * land, mine) } else { bill.claimed }
-    if bill.kind is :freight { freight += min(share, bill.claimed) }
-    if bill.kind is :port { port += min(share, bill.claimed) }
-  }
+fn Row.value(self) -> Int { (@quantity * @price + 999_999) / 1_000_000 }
+fn Row.royalty(self) -> Int { nearest(@value() * @points, 1_000_000) }
 
-  var deducted = min(freight, land / 10) + port
-  if @overall_cap is some(cap) { deducted = min(deducted, cap) }
-  max(nearest(gross * max(land - deducted, 0), land), @minimum)
+fn net_royalty(rows: [Row], deducted: Int) -> Int {
+  value = rows.sum(row => row.value())
+  nearest(rows.sum(row => row.royalty()) * max(value - deducted, 0), value)
 }
+
+fn Story.our_row(self, deal: Deal) -> Row {
+  var quantity = 0, price = deal.price.fine(), points = 0
+  for (area, fine) in deal.lots {
+    if area is :east | :west { quantity += fine }
+  }
+
+  if deal.is_related { price = max(price, @benchmark(deal).fine()) }
+  for step in @markets[Int(deal.product)].scale() {
+    if price >= step.0 { points = step.1 }
+  }
+
+  Row { quantity, price, points }
+}
+
+fn Story.our_rows(self) -> List<Row> { @deals.map(deal => @our_row(deal)) }
+fn Story.land_value(self) -> Int { @our_rows().sum(row => row.value()) }
+
+fn Story.mine_value(self) -> Int {
+  @deals.sum(deal => Row { ..@our_row(deal), quantity: deal.lots.sum(lot => Int(lot.1)) }.value())
+}
+
+fn Story.capped(self, cents: Int, limit: Limit) -> Int {
+  var most = cents
+  if limit.cents is some(fixed) { most = min(most, fixed) }
+  if limit.points is some(points) { most = min(most, @land_value() * points / 1_000_000) }
+  most
+}
+
+fn Story.on_land(self, kind: Kind) -> Int {
+  land = @land_value()
+  mine = @mine_value()
+  @bills.filter(bill => bill.kind == kind).sum(bill => {
+    whole = bill.whole_mine else return Int(bill.claimed)
+    min(bill.claimed, nearest(whole * land, mine))
+  })
+}
+
+fn Story.allowed(self, kind: Kind) -> Int {
+  if kind is :fines { 0 } else { @capped(@on_land(kind), @limits[Int(kind)]) }
+}
+
+fn Story.deducted(self) -> Int {
+  min(@capped(Kind.all.sum(kind => @allowed(kind)), @overall_limit), @land_value())
+}
+
+fn Story.modelled_cents(self) -> Int { max(net_royalty(@our_rows(), @deducted()), @minimum) }
 
 test "the amount owed matches the model" (story: Story) {
   expect story.owed().units == story.modelled_cents()
@@ -85,6 +76,28 @@ test "the amount owed matches the model" (story: Story) {
   // The minimum would hide most other mistakes.
   no_minimum = Story { ..story, minimum: 0 }
   expect no_minimum.owed().units == no_minimum.modelled_cents()
+}
+
+// A tight cap, or costs that take all the value, would hide a mistake from the amount owed.
+test "the workings match the model" (story: Story) {
+  result = recalculate(story.to_case())
+  for at, row in story.our_rows() {
+    ours = result.sales[at].on_land.map(working => Row {
+      quantity: working.quantity.units,
+      price: working.price.units,
+      points: working.percent.units,
+    })
+
+    expect ours == if row.quantity > 0 { some(row) } else { none }
+  }
+
+  expect result.sales.sum(valued => valued.whole_value).units == story.mine_value()
+  expect result.totals.deductions.units == story.deducted()
+  for category in result.deductions.categories {
+    kind = Kind.from_name(category.name) else panic("every category is a kind")
+    expect category.on_land.units == story.on_land(kind)
+    expect category.allowed.units == story.allowed(kind)
+  }
 }
 
 test "an unnamed cost changes nothing" (story: Story, claimed: Cents) {
@@ -101,8 +114,8 @@ test "neither the company's workings nor the order of entry affect what's owed" 
 }
 
 test "giving ore to a related company pays the same as selling it at the benchmark" (story: Story) {
-  gifts = story.deals.map(deal => Deal { ..deal, price: 0, is_related: true })
-  sold = story.deals.map(deal => Deal { ..deal, price: 1_000_000, is_related: false })
+  gifts = story.deals.map(deal => Deal { ..deal, price: :exactly(0), is_related: true })
+  sold = story.deals.map(deal => Deal { ..deal, price: story.benchmark(deal), is_related: false })
   expect Story { ..story, deals: gifts, minimum: 0 }.owed()
     == Story { ..story, deals: sold, minimum: 0 }.owed()
 }
