@@ -1,7 +1,8 @@
 // Compares the library with a plain model on generated cases, and looks for ways in which a company
 // could lower what it owes.
-import ./amounts { Amount, Price, Quantity, TooLarge }
-import ./royalty { recalculate }
+import ./amounts { Amount, Money, Percent, Percentage, PerUnit, Price, Quantity, TooLarge, Units }
+import ./bridge { Difference, Reason }
+import ./royalty { Case, recalculate }
 import ./sales { Reported, Sale, Source }
 import ./samples { case_of, cost, sale }
 import ./stories { Bill, Cents, Deal, Kind, Limit, Story, money }
@@ -9,8 +10,8 @@ import ./stories { Bill, Cents, Deal, Kind, Limit, Story, money }
 fn Story.owed(self) -> Amount { recalculate(@to_case()).owed }
 
 // The model works in whole numbers, with none of the library's code.
-fn nearest(top: Int, bottom: Int) -> Int {
-  if bottom == 0 { 0 } else { (2 * top + bottom) / (2 * bottom) }
+fn nearest(top: i128, bottom: i128) -> Int {
+  if bottom == 0 { 0 } else { Int((2 * top + bottom) / (2 * bottom)) }
 }
 
 data Row { quantity: Int, price: Int, points: Int }
@@ -70,6 +71,98 @@ fn Story.deducted(self) -> Int {
 
 fn Story.modelled_cents(self) -> Int { max(net_royalty(@our_rows(), @deducted()), @minimum) }
 
+fn their_row(deal: Deal) -> Row {
+  (quantity, points) = deal.reported else (0, 0)
+  Row { quantity, price: deal.price.fine(), points }
+}
+
+// A statement as it's corrected. Its royalty is worked out afresh for each line.
+data Draft { rows: List<Row>, deducted: Int, figure: Int, lines: List<Difference> = [] }
+
+fn Draft.list(edit self, take reason: Reason, figure: Int) {
+  @lines.push(Difference { reason, amount: Money.units(figure - @figure) })
+  @figure = figure
+}
+
+fn Draft.amend(edit self, at: Int, row: Row, take reason: Reason) {
+  if @rows[at] == row { return }
+  @rows[at] = row
+  @list(reason, net_royalty(@rows, @deducted))
+}
+
+fn Draft.disallow(edit self, cents: Int, reason: fn(Amount) -> Reason) {
+  if cents == 0 { return }
+  @deducted -= cents
+  @list(reason(money(cents)), net_royalty(@rows, @deducted))
+}
+
+fn Row.shown(self) -> (Quantity, Price, Percent) {
+  (Units.units(@quantity), PerUnit.units(@price), Percentage.units(@points))
+}
+
+fn Draft.amend_sale(edit self, at: Int, ours: Row) {
+  id = "S{at + 1}"
+  theirs = @rows[at]
+  (reported, invoiced, applied) = theirs.shown()
+  (actual, benchmark, agreed) = ours.shown()
+  if reported == 0 {
+    if actual > 0 { @amend(at, ours, :not_reported(id, actual)) }
+    return
+  }
+
+  @amend(at, Row { ..theirs, quantity: ours.quantity }, :land_quantity(id, reported, actual))
+  if actual == 0 { return }
+  @amend(at, Row { ..ours, points: theirs.points }, :related_price(id, invoiced, benchmark))
+  @amend(at, ours, :rate(id, applied, agreed))
+}
+
+fn Story.modelled_bridge(self) -> List<Difference> {
+  claimed = @bills.sum(bill => Int(bill.claimed))
+  var draft = Draft { rows: @deals.map(their_row), deducted: claimed, figure: @stated }
+  workings = net_royalty(draft.rows, claimed)
+  if @stated == @minimum and workings < @stated {
+    draft.list(:company_top_up(money(workings)), workings)
+  } else if workings != @stated {
+    draft.list(:company_arithmetic(money(workings)), workings)
+  }
+
+  for at, ours in @our_rows() { draft.amend_sale(at, ours) }
+  for kind in Set.of(@bills.map(bill => bill.kind)) {
+    of_kind = @bills.filter(bill => bill.kind == kind).sum(bill => Int(bill.claimed))
+    if kind is :fines {
+      draft.disallow(of_kind, cost => :not_named(kind.name, cost))
+    } else {
+      draft.disallow(of_kind - @on_land(kind), cost => :other_lands_share(kind.name, cost))
+      draft.disallow(@on_land(kind) - @allowed(kind), cost => :over_cap(kind.name, cost))
+    }
+  }
+
+  over_cap = draft.deducted - @capped(draft.deducted, @overall_limit)
+  draft.disallow(over_cap, cost => :over_overall_cap(cost))
+  draft.disallow(max(draft.deducted - @land_value(), 0), cost => :over_sales_value(cost))
+  if draft.figure < @minimum { draft.list(:minimum_payment(money(@minimum)), @minimum) }
+  draft.lines
+}
+
+// The same sales and terms, as a company that made no mistake would state them.
+fn Story.corrected_case(self) -> Case {
+  var story = Story { ..self, bills: [], minimum: 0 }
+  story.deals = @deals.map(deal => {
+    row = @our_row(deal)
+    Deal { ..deal, price: :exactly(row.price), reported: (row.quantity, row.points) }
+  })
+
+  var left = @deducted()
+  for bill in @bills {
+    bearable = Story { ..self, bills: [bill] }.on_land(bill.kind)
+    claimed = min(min(left, bearable), @allowed(bill.kind) - story.on_land(bill.kind))
+    story.bills.push(Bill { ..bill, claimed })
+    left -= claimed
+  }
+
+  Case { ..story.to_case(), company_royalty: money(net_royalty(@our_rows(), @deducted())) }
+}
+
 test "the amount owed matches the model" (story: Story) {
   expect story.owed().units == story.modelled_cents()
 
@@ -97,6 +190,34 @@ test "the workings match the model" (story: Story) {
     kind = Kind.from_name(category.name) else panic("every category is a kind")
     expect category.on_land.units == story.on_land(kind)
     expect category.allowed.units == story.allowed(kind)
+  }
+}
+
+// A generated report is seldom right by chance, so `rightly` says which quantities and rates are.
+test "each line of the bridge matches the model" (story: Story, rightly: [(Bool, Bool)]) {
+  var told = copy story
+  for at, (has_quantity, has_rate) in rightly.first_items(story.deals.size) {
+    ours = story.our_row(story.deals[at])
+    theirs = their_row(story.deals[at])
+    quantity = if has_quantity { ours.quantity } else { theirs.quantity }
+    told.deals[at].reported = (quantity, if has_rate { ours.points } else { theirs.points })
+  }
+
+  for stated in [told.stated, told.minimum] {
+    told.stated = stated
+    expect recalculate(told.to_case()).differences == told.modelled_bridge()
+  }
+}
+
+test "a correct statement has no differences, and a cent more or less is one" (story: Story) {
+  case = story.corrected_case()
+  right = case.company_royalty
+  expect recalculate(case).differences == []
+  expect recalculate(Case { ..case, company_royalty: right + 0.01 }).differences
+    == [Difference { reason: :company_arithmetic(right), amount: -0.01 }]
+  if right > 0 {
+    expect recalculate(Case { ..case, company_royalty: right - 0.01 }).differences
+      == [Difference { reason: :company_arithmetic(right), amount: 0.01 }]
   }
 }
 

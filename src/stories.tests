@@ -42,8 +42,8 @@ pub data Limit { cents: Cents?, points: Points? }
 
 pub type Lots = List<(Area, Fine)> where 1 <= it.size <= 4
 
-// As much as all of a deal's lots.
-pub type Tally = Int where 0 <= it <= 8_000_000
+// A quantity that's reported, which may be far more than was sold.
+pub type Tally = Int where 0 <= it <= 1_000_000_000
 
 pub data Deal {
   product: Product,
@@ -51,8 +51,8 @@ pub data Deal {
   lots: Lots,
   price: Quote,
   is_related: Bool,
-  reported: (Size, Points)?,
-} where reported is not some((quantity, _)) or quantity <= 1_000_000_000
+  reported: (Tally, Points)?,
+}
 
 pub data Bill { kind: Kind, claimed: Cents, whole_mine: Cents? }
 
