@@ -29,9 +29,20 @@ pub spec fn covers(value: Money, quantity: Quantity, price: Price) -> Bool {
   value.units * 1_000_000 >= quantity.units * price.units
 }
 
+// The worth of so many ten-thousandths of a unit, rounded up to the cent.
+pub spec fn worth_cents(quantity: Int, price: Price) -> Int {
+  (quantity * price.units).ceil_div(1_000_000)
+}
+
+// The nearest whole number to a fraction, with halves going up. A share of nothing is nothing.
+pub spec fn nearest(top: Int, bottom: Int) -> Int {
+  if bottom <= 0 { 0 } else { (2 * top + bottom) / (2 * bottom) }
+}
+
 // Rounds up, so that not even a fraction of a cent takes a sale below its benchmark.
 pub fn value_of(quantity: Quantity, price: Price) -> Amount {
   claim fails == (quantity.units * price.units > Int.max_value() * 1_000_000)
+  claim if succeeds { result.units == worth_cents(quantity.units, price) }
   claim if succeeds { covers(result, quantity, price) }
   claim if succeeds {
     (result.units - 1) * 1_000_000 < quantity.units * price.units
@@ -56,6 +67,7 @@ pub fn percent_of(amount: Amount, percent: Percent, rounding: Round) -> Amount {
 pub fn share_of(amount: Amount, part: Amount, whole: Amount) -> Amount {
   require part <= whole
   claim result <= amount
+  claim result.units == nearest(amount.units * part.units, whole.units)
 
   if whole == 0 { return 0 }
   amount.mul_div_decimal(part, whole, :half_up) else never

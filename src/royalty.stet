@@ -101,6 +101,11 @@ spec fn are_valued(valued: [ValuedSale], sold: [Sale], case: Case) -> Bool {
       and valued[i].meets_benchmark(case.benchmarks)
       and valued[i].is_fairly_priced(case.benchmarks)
       and valued[i].follows_rates(case.agreement)
+      and valued[i].whole_value.units == sold[i].whole_cents(case.benchmarks)
+      and valued[i].wholly_meets_benchmark(case.benchmarks)
+      and valued[i].land_value() <= valued[i].whole_value
+      and (valued[i].on_land is not some(ours) or ours.quantity > 0)
+      and valued[i].quotes_company()
   }
 }
 

@@ -28,6 +28,19 @@ pub data Reported { quantity: Quantity, percent: Percent }
 // By product, and then by month.
 pub type Benchmarks = Map<Text, Map<YearMonth, Price>>
 
+// All that was sold, in ten-thousandths of a unit.
+pub spec fn Sale.whole_units(self) -> Int { @sources.sum(source => source.quantity.units) }
+
+pub spec fn Sale.benchmark(self, benchmarks: Benchmarks) -> Price? {
+  if benchmarks.get(@product) is some(prices) { prices.get(@month) } else { none }
+}
+
+// The value of the whole sale, at its invoiced price or a related company's higher benchmark.
+pub spec fn Sale.whole_cents(self, benchmarks: Benchmarks) -> Int {
+  floor: Price = if @is_related { @benchmark(benchmarks) else 0 } else { 0 }
+  amounts.worth_cents(@whole_units(), max(@price, floor))
+}
+
 // The royalty on a quantity, before deductions.
 pub type Working {
   pub readonly quantity: Quantity,
@@ -67,6 +80,24 @@ pub spec fn ValuedSale.meets_benchmark(self, benchmarks: Benchmarks) -> Bool {
         or amounts.covers(working.value, working.quantity, benchmark)))
 }
 
+// The same for the whole sale, whichever land it came from. A low value there would shift the
+// mine's costs onto the land.
+pub spec fn ValuedSale.wholly_meets_benchmark(self, benchmarks: Benchmarks) -> Bool {
+  not @sale.is_related
+    or (@sale.benchmark(benchmarks) is some(benchmark)
+      and @whole_value.units * 1_000_000 >= @sale.whole_units() * benchmark.units)
+}
+
+// Whether the company's version has its own quantity and rate, and the invoiced price.
+pub spec fn ValuedSale.quotes_company(self) -> Bool {
+  reported = @sale.reported else return @as_reported is none
+  theirs = @as_reported else return reported.quantity == 0
+  theirs.quantity == reported.quantity
+    and theirs.quantity > 0
+    and theirs.price == @sale.price
+    and theirs.percent == reported.percent
+}
+
 // Whether the price is the invoiced one, or else a related company's higher benchmark.
 pub spec fn ValuedSale.is_fairly_priced(self, benchmarks: Benchmarks) -> Bool {
   working = @on_land else return true
@@ -101,6 +132,11 @@ pub fn value_sale(
   claim if succeeds { result.is_fairly_priced(benchmarks) }
   claim if succeeds { result.isolates(terms.land) }
   claim if succeeds { result.follows_rates(terms) }
+  claim if succeeds { result.whole_value.units == sale.whole_cents(benchmarks) }
+  claim if succeeds { result.wholly_meets_benchmark(benchmarks) }
+  claim if succeeds { result.land_value() <= result.whole_value }
+  claim if succeeds { result.on_land is not some(ours) or ours.quantity > 0 }
+  claim if succeeds { result.quotes_company() }
 
   // A misspelled area would otherwise take its production off the land.
   for source in sale.sources {
