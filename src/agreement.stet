@@ -60,8 +60,16 @@ pub spec fn Cap.permits(self, deducted: Amount, sales_value: Amount) -> Bool {
       or deducted.units * 1_000_000 <= sales_value.units * percent.units)
 }
 
+// The lowest of the cost and the cap's limits.
+pub spec fn Cap.capped_cents(self, cost: Int, sales_value: Amount) -> Int {
+  within = if @max_amount is some(most) { min(cost, most.units) } else { cost }
+  percent = @max_percent_of_value else return within
+  min(within, sales_value.units * percent.units / 1_000_000)
+}
+
 // Returns as much of the cost as the cap permits.
 pub fn Cap.limit(self, cost: Amount, sales_value: Amount) -> Amount {
+  claim result.units == @capped_cents(cost.units, sales_value)
   claim result <= cost and @permits(result, sales_value)
   claim every more: Amount {
     if result < more <= cost { not @permits(more, sales_value) }

@@ -67,7 +67,75 @@ spec fn named_cents(cost: Cost, terms: Agreement) -> Int {
   if terms.deductions.has(cost.category) { cost.claimed.units } else { 0 }
 }
 
+// What the land bears of a cost: the claim, or its share of a whole mine's cost if that's less.
+pub spec fn Cost.land_cents(self, land: Amount, mine: Int) -> Int {
+  claim 0 <= result <= @claimed.units
+
+  whole = @whole_mine_cost else return @claimed.units
+  min(@claimed.units, amounts.nearest(whole.units * land.units, mine))
+}
+
+// Whether the category is allowed just what the land bears of these costs, up to its cap.
+spec fn Category.is_due_for(self, own: [Cost], terms: Agreement, land: Amount, mine: Int) -> Bool {
+  @is_named == terms.deductions.has(@name)
+    and @claimed.units == own.sum(cost => cost.claimed.units)
+    and @on_land.units == own.sum(cost => cost.land_cents(land, mine))
+    and @allowed.units
+      == if terms.deductions.get(@name) is some(cap) {
+        cap.capped_cents(@on_land.units, land)
+      } else {
+        0
+      }
+}
+
+// Whether the categories are those of the costs, each with what's due for its own costs.
+spec fn cover(
+  categories: [Category],
+  costs: [Cost],
+  terms: Agreement,
+  land: Amount,
+  mine: Int,
+) -> Bool {
+  are_distinct(categories)
+    and (every cost in costs {
+      any category in categories { category.name == cost.category }
+    })
+    and every category in categories {
+      own = costs.filter(cost => cost.category == category.name)
+      own.size > 0 and category.is_due_for(own, terms, land, mine)
+    }
+}
+
+// Whether the company gets exactly what the agreement gives it, no more and no less. `land` and
+// `mine` are the values of their sales.
+pub spec fn Deductions.are_due(
+  self,
+  costs: [Cost],
+  terms: Agreement,
+  land: Amount,
+  mine: Int,
+) -> Bool {
+  cover(@categories, costs, terms, land, mine)
+    and @before_overall_cap == @categories.sum(category => category.allowed)
+    and @after_overall_cap.units == terms.overall_cap.capped_cents(@before_overall_cap.units, land)
+    and @allowed == min(@after_overall_cap, land)
+}
+
+// What the land bears of the costs in the categories that the agreement names.
+pub spec fn borne_total(costs: [Cost], terms: Agreement, land: Amount, mine: Int) -> Int {
+  costs.sum(cost => borne_cents(cost, terms, land, mine))
+}
+
+spec fn borne_cents(cost: Cost, terms: Agreement, land: Amount, mine: Int) -> Int {
+  if terms.deductions.has(cost.category) { cost.land_cents(land, mine) } else { 0 }
+}
+
 pub fn allow(costs: [Cost], terms: Agreement, value: SalesValue) -> Deductions {
+  claim if succeeds { result.are_due(costs, terms, value.land, value.mine.units) }
+  claim if succeeds {
+    result.allowed.units <= borne_total(costs, terms, value.land, value.mine.units)
+  }
+
   claim if succeeds { result.keep_to(terms, costs, value.land) }
   claim if succeeds { result.allowed.units <= named_total(costs, terms) }
   claim if succeeds { result.allowed <= value.land }
@@ -87,9 +155,16 @@ pub fn allow(costs: [Cost], terms: Agreement, value: SalesValue) -> Deductions {
 }
 
 fn review_all(costs: [Cost], terms: Agreement, value: SalesValue) -> List<Category> {
+  spec mine = value.mine.units
+
   claim if succeeds { result.all(category => category.keeps_to(terms, value.land)) }
   claim if succeeds { result.all(category => category.is_backed_by(costs)) }
   claim if succeeds { are_distinct(result) }
+  claim if succeeds { cover(result, costs, terms, value.land, mine) }
+  claim if succeeds {
+    result.sum(category => category.allowed.units) <= borne_total(costs, terms, value.land, mine)
+  }
+
   claim if succeeds {
     result.sum(category => category.allowed.units) <= named_total(costs, terms)
   }
@@ -99,6 +174,12 @@ fn review_all(costs: [Cost], terms: Agreement, value: SalesValue) -> List<Catego
   var categories = List<Category>()
   for at, group in groups {
     invariant categories.size == at and every i in 0..at { categories[i].name == groups[i].key }
+    invariant every i in 0..at {
+      categories[i].is_due_for(groups[i].value, terms, value.land, mine)
+    }
+
+    invariant categories.sum(category => category.allowed.units)
+      <= groups[..at].sum(done => borne_total(done.value, terms, value.land, mine))
     invariant categories.all(category => category.keeps_to(terms, value.land))
     invariant categories.all(category => category.is_backed_by(costs))
     invariant categories.sum(category => category.allowed.units)
@@ -108,12 +189,26 @@ fn review_all(costs: [Cost], terms: Agreement, value: SalesValue) -> List<Catego
   }
 
   proof sum_by_groups(costs, cost => cost.category, by_name, cost => named_cents(cost, terms))
+  proof sum_by_groups(
+    costs,
+    cost => cost.category,
+    by_name,
+    cost => borne_cents(cost, terms, value.land, mine),
+  )
   categories
 }
 
 fn review(name: Str, costs: [Cost], terms: Agreement, value: SalesValue) -> Category {
   proved require every cost in costs { cost.category == name }
   claim if succeeds { result.name == name and result.keeps_to(terms, value.land) }
+  claim if succeeds {
+    result.is_due_for(costs, terms, value.land, value.mine.units)
+  }
+
+  claim if succeeds {
+    result.allowed.units <= borne_total(costs, terms, value.land, value.mine.units)
+  }
+
   claim if succeeds { result.allowed <= costs.sum(cost => cost.claimed) }
   claim if succeeds { result.allowed.units <= named_total(costs, terms) }
 
@@ -126,6 +221,8 @@ fn review(name: Str, costs: [Cost], terms: Agreement, value: SalesValue) -> Cate
 
 // The company never gets more than it claimed.
 fn Cost.land_share(self, value: SalesValue) -> Amount {
+  claim result.units == @land_cents(value.land, value.mine.units)
+
   whole = @whole_mine_cost else return @claimed
   min(@claimed, amounts.share_of(whole, value.land, value.mine))
 }

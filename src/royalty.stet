@@ -32,6 +32,7 @@ pub data Recalculation {
 
 pub fn recalculate(case: Case) -> Recalculation fails Problem | TooLarge {
   spec terms = case.agreement
+  spec mine = case.sales.sum(sale => sale.whole_cents(case.benchmarks))
 
   // Every sale is counted once, for the land's part, at a fair value and the agreement's rate.
   claim if succeeds { are_valued(result.sales, case.sales, case) }
@@ -53,6 +54,16 @@ pub fn recalculate(case: Case) -> Recalculation fails Problem | TooLarge {
     result.deductions.keep_to(terms, case.costs, result.totals.value)
   }
 
+  // The land bears only its share of the mine's costs, and the company gets all that it's due.
+  claim if succeeds {
+    result.totals.deductions.units
+      <= costs.borne_total(case.costs, terms, result.totals.value, mine)
+  }
+
+  claim if succeeds {
+    result.deductions.are_due(case.costs, terms, result.totals.value, mine)
+  }
+
   // Nothing else lowers what's owed, and the minimum holds.
   claim if succeeds {
     result.owed == max(result.totals.royalty(), terms.minimum_payment)
@@ -70,6 +81,7 @@ pub fn recalculate(case: Case) -> Recalculation fails Problem | TooLarge {
     mine: amounts.total(valued, sale => sale.whole_value),
   }
 
+  prove value.mine.units == mine
   deductions = costs.allow(case.costs, case.agreement, value)
   ours = Totals {
     value: value.land,
