@@ -1,6 +1,7 @@
 // Explains the gap between the company's figure and ours. It starts from the company's own
 // workings, corrects one thing at a time, and lists how far each correction moves the royalty.
 import ./amounts { Amount, Money, Percent, Price, Quantity }
+import ./bridge_rules as rules { Draft }
 import ./costs { Category, Deductions }
 import ./sales { ValuedSale, Working }
 import ./totals { Totals }
@@ -33,6 +34,15 @@ pub type Bridge {
 }
   claim @differences.sum(difference => difference.amount) == @totals.royalty() - @company_royalty
 
+pub spec fn Bridge.draft(self) -> Draft {
+  Draft {
+    value: @totals.value.units,
+    gross: @totals.gross_royalty.units,
+    deductions: @totals.deductions.units,
+    lines: rules.lines_of(@differences),
+  }
+}
+
 // Whether only the totals have changed since `before`, and by these numbers of cents.
 spec fn Bridge.has_moved(self, before: Bridge, value: Int, gross: Int, deductions: Int) -> Bool {
   @company_royalty == before.company_royalty
@@ -51,6 +61,11 @@ pub fn build(
 ) -> Bridge {
   proved require deductions.before_overall_cap
     == deductions.categories.sum(category => category.allowed)
+  proved require deductions.only_shrink()
+  claim if succeeds {
+    result.draft() == rules.as_corrected(company_royalty, minimum, sold, deductions)
+  }
+
   claim if succeeds { result.company_royalty == company_royalty }
   claim if succeeds { result.totals.value == sold.sum(sale => sale.land_value()) }
   claim if succeeds {
@@ -73,6 +88,7 @@ pub fn build(
 
 // Returns the differences, with a last one if it takes a top-up to reach the minimum.
 pub fn Bridge.finish(take self, minimum: Amount) -> List<Difference> {
+  claim rules.lines_of(result) == (old self).draft().finished(minimum)
   claim result.sum(difference => difference.amount)
     == max(old @totals.royalty(), minimum) - old @company_royalty
 
@@ -86,6 +102,9 @@ pub fn Bridge.finish(take self, minimum: Amount) -> List<Difference> {
 }
 
 fn start(company_royalty: Amount, minimum: Amount, reported: Totals) -> Bridge {
+  claim result.company_royalty == company_royalty and result.totals == reported
+  claim result.draft().lines == rules.opening(company_royalty, minimum, result.draft().royalty())
+
   workings = reported.royalty()
   var differences = List<Difference>()
   if workings != company_royalty {
@@ -107,14 +126,30 @@ spec fn Bridge.has_corrected(self, before: Bridge, sold: [ValuedSale]) -> Bool {
 
 fn Bridge.correct_sales(edit self, sold: [ValuedSale]) {
   claim if succeeds { @has_corrected(old self, sold) }
+  claim if succeeds {
+    @draft() == (old self).draft().corrected(sold.flat_map(rules.in_sale))
+  }
 
-  for sale in sold { @correct_sale(sale) }
+  for at, sale in sold {
+    invariant @has_corrected(old self, sold[..at])
+    invariant @draft() == (old self).draft().corrected(sold[..at].flat_map(rules.in_sale))
+
+    proof rules.corrected_in_turn(
+      (old self).draft(),
+      sold[..at].flat_map(rules.in_sale),
+      rules.in_sale(sale),
+    )
+    @correct_sale(sale)
+  }
 }
 
 fn Bridge.correct_sale(edit self, valued: ValuedSale) {
   spec value = valued.land_value() - value_in(valued.as_reported)
   spec gross = valued.royalty() - royalty_in(valued.as_reported)
   claim if succeeds { @has_moved(old self, value.units, gross.units, 0) }
+  claim if succeeds {
+    @draft() == (old self).draft().corrected(rules.in_sale(valued))
+  }
 
   id = valued.sale.id
   match (valued.as_reported, valued.on_land) {
@@ -137,11 +172,20 @@ spec fn disallowed_cents(categories: [Category]) -> Int {
 
 fn Bridge.correct_deductions(edit self, deductions: Deductions) {
   spec overall = deductions.before_overall_cap - deductions.allowed
+  proved require deductions.only_shrink()
   claim @has_moved(old self, 0, 0, -disallowed_cents(deductions.categories) - overall.units)
+  claim @draft() == (old self).draft().corrected(rules.in_deductions(deductions))
 
   for at, category in deductions.categories {
     invariant @has_moved(old self, 0, 0, -disallowed_cents(deductions.categories[..at]))
+    invariant @draft()
+      == (old self).draft().corrected(deductions.categories[..at].flat_map(rules.in_category))
 
+    proof rules.corrected_in_turn(
+      (old self).draft(),
+      deductions.categories[..at].flat_map(rules.in_category),
+      rules.in_category(category),
+    )
     @correct_category(category)
   }
 
@@ -152,6 +196,10 @@ fn Bridge.correct_deductions(edit self, deductions: Deductions) {
 }
 
 fn Bridge.correct_category(edit self, category: Category) {
+  proved require category.only_shrinks()
+  claim @has_moved(old self, 0, 0, (category.allowed - category.claimed).units)
+  claim @draft() == (old self).draft().corrected(rules.in_category(category))
+
   if not category.is_named {
     unnamed: Amount = category.claimed - category.allowed
     return @disallow(:not_named(category.name, unnamed), unnamed)
@@ -165,6 +213,11 @@ fn Bridge.correct_category(edit self, category: Category) {
 
 // Replaces one sale's part in the totals.
 fn Bridge.rework(edit self, take reason: Reason, before: Working?, after: Working?) {
+  spec mistake = rules.misstated(old reason, rules.worth_of(before), rules.worth_of(after))
+  claim if succeeds {
+    @draft() == (old self).draft().corrected(if before == after { [] } else { mistake })
+  }
+
   if before == after { return }
 
   @move_to(reason, Totals {
@@ -175,6 +228,8 @@ fn Bridge.rework(edit self, take reason: Reason, before: Working?, after: Workin
 }
 
 fn Bridge.disallow(edit self, take reason: Reason, amount: Amount) {
+  claim @draft() == (old self).draft().corrected(rules.overclaimed(old reason, amount))
+
   if amount > 0 {
     @move_to(reason, Totals { ..@totals, deductions: @totals.deductions - amount })
   }

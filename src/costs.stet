@@ -38,6 +38,16 @@ pub spec fn Category.keeps_to(self, terms: Agreement, land_value: Amount) -> Boo
   @allowed == 0 or (terms.deductions.get(@name) is some(cap) and cap.permits(@allowed, land_value))
 }
 
+// Whether each step only takes something off, and leaves nothing of a category that isn't named.
+pub spec fn Category.only_shrinks(self) -> Bool {
+  @allowed <= @on_land <= @claimed and (@is_named or @allowed == 0)
+}
+
+pub spec fn Deductions.only_shrink(self) -> Bool {
+  @categories.all(category => category.only_shrinks())
+    and @allowed <= @after_overall_cap <= @before_overall_cap
+}
+
 spec fn are_distinct(categories: [Category]) -> Bool {
   every i in 0..categories.size {
     every j in 0..i { categories[i].name != categories[j].name }
@@ -139,6 +149,7 @@ pub fn allow(costs: [Cost], terms: Agreement, value: SalesValue) -> Deductions {
   claim if succeeds { result.keep_to(terms, costs, value.land) }
   claim if succeeds { result.allowed.units <= named_total(costs, terms) }
   claim if succeeds { result.allowed <= value.land }
+  claim if succeeds { result.only_shrink() }
   claim if succeeds {
     result.before_overall_cap == result.categories.sum(each => each.allowed)
   }
@@ -159,6 +170,7 @@ fn review_all(costs: [Cost], terms: Agreement, value: SalesValue) -> List<Catego
 
   claim if succeeds { result.all(category => category.keeps_to(terms, value.land)) }
   claim if succeeds { result.all(category => category.is_backed_by(costs)) }
+  claim if succeeds { result.all(category => category.only_shrinks()) }
   claim if succeeds { are_distinct(result) }
   claim if succeeds { cover(result, costs, terms, value.land, mine) }
   claim if succeeds {
@@ -209,6 +221,7 @@ fn review(name: Str, costs: [Cost], terms: Agreement, value: SalesValue) -> Cate
     result.allowed.units <= borne_total(costs, terms, value.land, value.mine.units)
   }
 
+  claim if succeeds { result.only_shrinks() }
   claim if succeeds { result.allowed <= costs.sum(cost => cost.claimed) }
   claim if succeeds { result.allowed.units <= named_total(costs, terms) }
 

@@ -3,6 +3,7 @@ import json { Json }
 import ./agreement { Agreement }
 import ./amounts { Amount, TooLarge }
 import ./bridge { Difference }
+import ./bridge_rules
 import ./costs { Cost, Deductions, SalesValue }
 import ./problem { Problem }
 import ./sales { Benchmarks, Sale, ValuedSale }
@@ -72,6 +73,14 @@ pub fn recalculate(case: Case) -> Recalculation fails Problem | TooLarge {
   // The differences add up exactly to the gap.
   claim if succeeds {
     result.differences.sum(difference => difference.amount) == result.owed - case.company_royalty
+  }
+
+  // Each mistake has its own line, with its reason and its amount, and there are no other lines.
+  claim if succeeds {
+    bridge_rules.lines_of(result.differences)
+      == bridge_rules.as_corrected(
+        case.company_royalty, terms.minimum_payment, result.sales, result.deductions,
+      ).finished(terms.minimum_payment)
   }
 
   refuse_ambiguity(case)

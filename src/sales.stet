@@ -52,6 +52,8 @@ pub type Working {
   claim amounts.covers(@value, @quantity, @price)
   claim (@value.units - 1) * 1_000_000 < @quantity.units * @price.units
   claim @royalty == amounts.percent_of(@value, @percent, :half_up)
+  claim @value.units == amounts.worth_cents(@quantity.units, @price)
+  claim @royalty.units == amounts.nearest(@value.units * @percent.units, 1_000_000)
 
 pub fn Working.new(quantity: Quantity, price: Price, percent: Percent) -> Working {
   value = amounts.value_of(quantity, price)
