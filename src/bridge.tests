@@ -63,3 +63,10 @@ test "a company that paid the minimum isn't accused of bad arithmetic" {
   expect lines(with_minimum(case_of([honest_sale()], company_royalty: 80), 80))
     == [(:company_top_up(50), -30), (:minimum_payment(80), 30)]
 }
+
+// A case can't yet say at what price the company valued a sale. See NOTES.md, question 6.
+test "a company that used the benchmark itself gets lines that cancel" {
+  sold = reported_as(Sale { ..sale(10, price: 80), is_related: true }, 10, percent: 5)
+  expect lines(case_of([sold], company_royalty: 50))
+    == [(:company_arithmetic(40), -10), (:related_price("S1", 80, 100), 10)]
+}

@@ -46,6 +46,8 @@ spec fn excess(claimed: Amount, due: Amount) -> Amount {
 
 // A sale that only one side counts is one mistake. Otherwise each figure that's wrong is one.
 pub spec fn in_sale(valued: ValuedSale) -> [Mistake] {
+  claim (result.size == 0) == (valued.as_reported == valued.on_land)
+
   id = valued.sale.id
   stated = worth_of(valued.as_reported)
   right = worth_of(valued.on_land)
@@ -67,6 +69,8 @@ pub spec fn in_sale(valued: ValuedSale) -> [Mistake] {
 }
 
 pub spec fn in_category(category: Category) -> [Mistake] {
+  claim if category.only_shrinks() { (result.size == 0) == (category.allowed == category.claimed) }
+
   name = category.name
   if not category.is_named {
     return overclaimed(:not_named(name, category.claimed), category.claimed)
@@ -93,6 +97,8 @@ pub spec fn Draft.royalty(self) -> Int { totals.net_cents(@value, @gross, @deduc
 
 // Each mistake gets one line, for how far its correction moves the royalty.
 pub spec fn Draft.corrected(self, mistakes: [Mistake]) -> Draft {
+  claim result.lines.size == @lines.size + mistakes.size
+
   last = mistakes.last() else return self
   before = @corrected(mistakes[..mistakes.size - 1])
   after = Draft {
@@ -154,4 +160,29 @@ pub spec fn Draft.finished(self, minimum: Amount) -> [Line] {
   top_up = minimum.units - @royalty()
   if top_up <= 0 { return @lines }
   @lines + [Line { reason: :minimum_payment(minimum), cents: top_up }]
+}
+
+pub proof fn no_mistake_in_sales(sold: [ValuedSale]) {
+  claim (sold.flat_map(in_sale).size == 0) == sold.all(sale => sale.as_reported == sale.on_land)
+}
+
+proof fn no_mistake_in_categories(categories: [Category]) {
+  spec claimed = categories.sum(category => category.claimed.units)
+  spec allowed = categories.sum(category => category.allowed.units)
+
+  require categories.all(category => category.only_shrinks())
+
+  claim allowed <= claimed and (categories.flat_map(in_category).size == 0) == (allowed == claimed)
+
+  if categories.size > 0 { no_mistake_in_categories(categories[..categories.size - 1]) }
+}
+
+pub proof fn no_mistake_in_deductions(deductions: Deductions) {
+  require deductions.only_shrink()
+  require deductions.before_overall_cap == deductions.categories.sum(category => category.allowed)
+
+  claim (in_deductions(deductions).size == 0)
+    == (deductions.allowed.units == deductions.categories.sum(category => category.claimed.units))
+
+  no_mistake_in_categories(deductions.categories)
 }

@@ -68,6 +68,8 @@ pub spec fn Deductions.keep_to(self, terms: Agreement, costs: [Cost], land_value
     and terms.overall_cap.permits(@allowed, land_value)
 }
 
+pub spec fn claimed_total(costs: [Cost]) -> Int { costs.sum(cost => cost.claimed.units) }
+
 // What the company claimed in the categories that the agreement names.
 pub spec fn named_total(costs: [Cost], terms: Agreement) -> Int {
   costs.sum(cost => named_cents(cost, terms))
@@ -151,6 +153,10 @@ pub fn allow(costs: [Cost], terms: Agreement, value: SalesValue) -> Deductions {
   claim if succeeds { result.allowed <= value.land }
   claim if succeeds { result.only_shrink() }
   claim if succeeds {
+    result.categories.sum(each => each.claimed.units) == claimed_total(costs)
+  }
+
+  claim if succeeds {
     result.before_overall_cap == result.categories.sum(each => each.allowed)
   }
 
@@ -172,6 +178,10 @@ fn review_all(costs: [Cost], terms: Agreement, value: SalesValue) -> List<Catego
   claim if succeeds { result.all(category => category.is_backed_by(costs)) }
   claim if succeeds { result.all(category => category.only_shrinks()) }
   claim if succeeds { are_distinct(result) }
+  claim if succeeds {
+    result.sum(category => category.claimed.units) == claimed_total(costs)
+  }
+
   claim if succeeds { cover(result, costs, terms, value.land, mine) }
   claim if succeeds {
     result.sum(category => category.allowed.units) <= borne_total(costs, terms, value.land, mine)
@@ -192,6 +202,8 @@ fn review_all(costs: [Cost], terms: Agreement, value: SalesValue) -> List<Catego
 
     invariant categories.sum(category => category.allowed.units)
       <= groups[..at].sum(done => borne_total(done.value, terms, value.land, mine))
+    invariant categories.sum(category => category.claimed.units)
+      == groups[..at].sum(done => claimed_total(done.value))
     invariant categories.all(category => category.keeps_to(terms, value.land))
     invariant categories.all(category => category.is_backed_by(costs))
     invariant categories.sum(category => category.allowed.units)
@@ -200,6 +212,7 @@ fn review_all(costs: [Cost], terms: Agreement, value: SalesValue) -> List<Catego
     categories.push(review(group.key, group.value, terms, value))
   }
 
+  proof sum_by_groups(costs, cost => cost.category, by_name, cost => cost.claimed.units)
   proof sum_by_groups(costs, cost => cost.category, by_name, cost => named_cents(cost, terms))
   proof sum_by_groups(
     costs,

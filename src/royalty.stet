@@ -31,6 +31,15 @@ pub data Recalculation {
   differences: List<Difference>,
 }
 
+// Whether the company had every sale right, claimed only what it's due, and stated what's owed.
+spec fn Recalculation.confirms(self, case: Case) -> Bool {
+  @sales.all(sale => sale.as_reported == sale.on_land)
+    and costs.claimed_total(case.costs) == @totals.deductions.units
+    and case.company_royalty == @owed
+}
+
+spec fn Recalculation.is_topped_up(self) -> Bool { @owed > @totals.royalty() }
+
 pub fn recalculate(case: Case) -> Recalculation fails Problem | TooLarge {
   spec terms = case.agreement
   spec mine = case.sales.sum(sale => sale.whole_cents(case.benchmarks))
@@ -83,6 +92,17 @@ pub fn recalculate(case: Case) -> Recalculation fails Problem | TooLarge {
       ).finished(terms.minimum_payment)
   }
 
+  // No mistake goes unlisted, and a company that made none isn't accused of one.
+  claim if succeeds {
+    (result.differences.size == 0) == (result.confirms(case) and not result.is_topped_up())
+  }
+
+  claim if succeeds and result.confirms(case) and result.is_topped_up() {
+    result.differences.size == 2
+      and result.differences[0].reason == :company_top_up(result.totals.royalty())
+      and result.differences[1].reason == :minimum_payment(terms.minimum_payment)
+  }
+
   refuse_ambiguity(case)
   valued = value_sales(case)
   value = SalesValue {
@@ -101,6 +121,8 @@ pub fn recalculate(case: Case) -> Recalculation fails Problem | TooLarge {
   minimum = case.agreement.minimum_payment
   owed = max(ours.royalty(), minimum)
   differences = bridge.build(case.company_royalty, minimum, valued, deductions).finish(minimum)
+  proof bridge_rules.no_mistake_in_sales(valued)
+  proof bridge_rules.no_mistake_in_deductions(deductions)
   Recalculation { sales: valued, deductions, totals: ours, owed, differences }
 }
 
