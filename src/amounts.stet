@@ -76,6 +76,7 @@ pub fn share_of(amount: Amount, part: Amount, whole: Amount) -> Amount {
 pub fn add(a: Amount, b: Amount) -> Amount { a.checked_add(b) else fail TooLarge {} }
 
 pub fn total<T>(items: [T], amount: pure fn(T) -> Amount) -> Amount {
+  claim fails == (items.sum(amount).units > Int.max_value())
   claim if succeeds { result == items.sum(amount) }
 
   var sum: Amount = 0

@@ -51,6 +51,19 @@ spec fn Bridge.has_moved(self, before: Bridge, value: Int, gross: Int, deduction
     and @totals.deductions.units == before.totals.deductions.units + deductions
 }
 
+// No total passes this while the sales are corrected.
+pub spec fn peak_cents(sold: [ValuedSale]) -> Int { sold.sum(sale => peak_of(sale)) }
+
+spec fn peak_of(sale: ValuedSale) -> Int {
+  max(sale.land_value(), value_in(sale.as_reported)).units
+}
+
+pub spec fn is_never_marked_down(sale: ValuedSale) -> Bool {
+  sale.as_reported is not some(theirs)
+    or sale.on_land is not some(ours)
+    or theirs.price <= ours.price
+}
+
 // Makes every correction but the minimum payment. No line is a balancing item: the totals arrive at
 // ours by the corrections alone.
 pub fn build(
@@ -62,6 +75,11 @@ pub fn build(
   proved require deductions.before_overall_cap
     == deductions.categories.sum(category => category.allowed)
   proved require deductions.only_shrink()
+  proved require sold.all(is_never_marked_down)
+  claim if fails {
+    max(peak_cents(sold), deductions.categories.sum(each => each.claimed.units)) > Int.max_value()
+  }
+
   claim if succeeds {
     result.draft() == rules.as_corrected(company_royalty, minimum, sold, deductions)
   }
@@ -124,7 +142,20 @@ spec fn Bridge.has_corrected(self, before: Bridge, sold: [ValuedSale]) -> Bool {
   @has_moved(before, value.units, gross.units, 0)
 }
 
+proof fn royalty_is_within_value(sold: [ValuedSale]) {
+  spec ours = sold.sum(sale => sale.land_value())
+  spec theirs = sold.sum(sale => value_in(sale.as_reported))
+
+  claim 0 <= sold.sum(sale => sale.royalty()) <= ours and ours.units <= peak_cents(sold)
+  claim 0 <= sold.sum(sale => royalty_in(sale.as_reported)) <= theirs
+    and theirs.units <= peak_cents(sold)
+}
+
 fn Bridge.correct_sales(edit self, sold: [ValuedSale]) {
+  proved require sold.all(is_never_marked_down)
+  proved require @totals.value == sold.sum(sale => value_in(sale.as_reported))
+  proved require @totals.gross_royalty == sold.sum(sale => royalty_in(sale.as_reported))
+  claim if fails { peak_cents(sold) > Int.max_value() }
   claim if succeeds { @has_corrected(old self, sold) }
   claim if succeeds {
     @draft() == (old self).draft().corrected(sold.flat_map(rules.in_sale))
@@ -139,6 +170,16 @@ fn Bridge.correct_sales(edit self, sold: [ValuedSale]) {
       sold[..at].flat_map(rules.in_sale),
       rules.in_sale(sale),
     )
+    proof royalty_is_within_value(sold[..at])
+    proof royalty_is_within_value(sold[at + 1..])
+    proof royalty_is_within_value(sold)
+    prove (@totals.value - value_in(sale.as_reported)).units
+      == sold[..at].sum(each => each.land_value()).units
+        + sold[at + 1..].sum(each => value_in(each.as_reported)).units
+    prove (@totals.gross_royalty - royalty_in(sale.as_reported)).units
+      == sold[..at].sum(each => each.royalty()).units
+        + sold[at + 1..].sum(each => royalty_in(each.as_reported)).units
+    prove peak_cents(sold) == peak_cents(sold[..at]) + peak_of(sale) + peak_cents(sold[at + 1..])
     @correct_sale(sale)
   }
 }
@@ -146,6 +187,12 @@ fn Bridge.correct_sales(edit self, sold: [ValuedSale]) {
 fn Bridge.correct_sale(edit self, valued: ValuedSale) {
   spec value = valued.land_value() - value_in(valued.as_reported)
   spec gross = valued.royalty() - royalty_in(valued.as_reported)
+  spec other_value = (old @totals.value - value_in(valued.as_reported)).units
+  proved require is_never_marked_down(valued)
+  proved require 0
+    <= @totals.gross_royalty - royalty_in(valued.as_reported)
+    <= @totals.value - value_in(valued.as_reported)
+  claim if fails { other_value + peak_of(valued) > Int.max_value() }
   claim if succeeds { @has_moved(old self, value.units, gross.units, 0) }
   claim if succeeds {
     @draft() == (old self).draft().corrected(rules.in_sale(valued))

@@ -81,6 +81,8 @@ spec fn named_cents(cost: Cost, terms: Agreement) -> Int {
 
 // What the land bears of a cost: the claim, or its share of a whole mine's cost if that's less.
 pub spec fn Cost.land_cents(self, land: Amount, mine: Int) -> Int {
+  opaque
+
   claim 0 <= result <= @claimed.units
 
   whole = @whole_mine_cost else return @claimed.units
@@ -143,6 +145,7 @@ spec fn borne_cents(cost: Cost, terms: Agreement, land: Amount, mine: Int) -> In
 }
 
 pub fn allow(costs: [Cost], terms: Agreement, value: SalesValue) -> Deductions {
+  claim if fails { claimed_total(costs) > Int.max_value() }
   claim if succeeds { result.are_due(costs, terms, value.land, value.mine.units) }
   claim if succeeds {
     result.allowed.units <= borne_total(costs, terms, value.land, value.mine.units)
@@ -174,6 +177,7 @@ pub fn allow(costs: [Cost], terms: Agreement, value: SalesValue) -> Deductions {
 fn review_all(costs: [Cost], terms: Agreement, value: SalesValue) -> List<Category> {
   spec mine = value.mine.units
 
+  claim if fails { claimed_total(costs) > Int.max_value() }
   claim if succeeds { result.all(category => category.keeps_to(terms, value.land)) }
   claim if succeeds { result.all(category => category.is_backed_by(costs)) }
   claim if succeeds { result.all(category => category.only_shrinks()) }
@@ -225,6 +229,7 @@ fn review_all(costs: [Cost], terms: Agreement, value: SalesValue) -> List<Catego
 
 fn review(name: Str, costs: [Cost], terms: Agreement, value: SalesValue) -> Category {
   proved require every cost in costs { cost.category == name }
+  claim if fails { claimed_total(costs) > Int.max_value() }
   claim if succeeds { result.name == name and result.keeps_to(terms, value.land) }
   claim if succeeds {
     result.is_due_for(costs, terms, value.land, value.mine.units)

@@ -40,9 +40,45 @@ spec fn Recalculation.confirms(self, case: Case) -> Bool {
 
 spec fn Recalculation.is_topped_up(self) -> Bool { @owed > @totals.royalty() }
 
+// Whether nothing in the case is missing or ambiguous.
+spec fn Case.is_complete(self) -> Bool {
+  @is_unambiguous() and @sales.all(sale => sale.can_be_valued(@agreement, @other_land, @benchmarks))
+}
+
+spec fn Case.is_unambiguous(self) -> Bool {
+  @other_land.all(area => not @agreement.land.has(area)) and every i in 0..@sales.size {
+    every j in 0..i { @sales[i].id != @sales[j].id }
+  }
+}
+
+// Whether what the problem says is true of the case.
+spec fn Case.has(self, problem: Problem) -> Bool {
+  match problem {
+    :area_listed_twice(area) => @agreement.land.has(area) and @other_land.has(area)
+    :sale_listed_twice(id) => any i in 0..@sales.size {
+      any j in 0..i { @sales[i].id == id and @sales[j].id == id }
+    }
+    else => @sales.any(sale => sale.has(problem, @agreement, @other_land, @benchmarks))
+  }
+}
+
+// Whether the sales and the costs each come to at most 92 million billion, and no sale's quantity
+// is over 922 trillion.
+spec fn Case.fits(self) -> Bool {
+  @sales.all(sale => sale.whole_units() <= Int.max_value())
+    and @sales.sum(sale => sale.peak_cents(@benchmarks)) <= Int.max_value()
+    and costs.claimed_total(@costs) <= Int.max_value()
+}
+
 pub fn recalculate(case: Case) -> Recalculation fails Problem | TooLarge {
   spec terms = case.agreement
   spec mine = case.sales.sum(sale => sale.whole_cents(case.benchmarks))
+
+  // A good case gets a figure, a bad one doesn't, and a refusal gives a true reason.
+  claim if case.is_complete() and case.fits() { succeeds }
+  claim if succeeds { case.is_complete() }
+  claim if fails Problem(problem) { case.has(problem) }
+  claim if fails TooLarge {} { not case.fits() }
 
   // Every sale is counted once, for the land's part, at a fair value and the agreement's rate.
   claim if succeeds { are_valued(result.sales, case.sales, case) }
@@ -105,6 +141,7 @@ pub fn recalculate(case: Case) -> Recalculation fails Problem | TooLarge {
 
   refuse_ambiguity(case)
   valued = value_sales(case)
+  proof are_within_peak(valued, case)
   value = SalesValue {
     land: amounts.total(valued, sale => sale.land_value()),
     mine: amounts.total(valued, sale => sale.whole_value),
@@ -127,12 +164,19 @@ pub fn recalculate(case: Case) -> Recalculation fails Problem | TooLarge {
 }
 
 fn refuse_ambiguity(case: Case) {
+  claim succeeds == case.is_unambiguous()
+  claim if fails problem { case.has(problem) }
+
   for area in case.other_land {
     if case.agreement.land.has(area) { fail Problem.area_listed_twice(area) }
   }
 
   var ids = Set<Text>()
-  for sale in case.sales {
+  for at, sale in case.sales {
+    invariant every id in ids {
+      any i in 0..at { case.sales[i].id == id }
+    }
+
     if not ids.add(sale.id) { fail Problem.sale_listed_twice(sale.id) }
   }
 }
@@ -152,7 +196,25 @@ spec fn are_valued(valued: [ValuedSale], sold: [Sale], case: Case) -> Bool {
   }
 }
 
+// No total of the sales is more than the one that `fits` looks at.
+proof fn are_within_peak(valued: [ValuedSale], case: Case) {
+  spec peak = case.sales.sum(sale => sale.peak_cents(case.benchmarks))
+  spec whole = valued.sum(sale => sale.whole_value)
+
+  require are_valued(valued, case.sales, case)
+
+  claim valued.sum(sale => sale.royalty()) <= valued.sum(sale => sale.land_value()) <= whole
+  claim whole.units == case.sales.sum(sale => sale.whole_cents(case.benchmarks))
+  claim whole.units <= peak and bridge.peak_cents(valued) <= peak
+}
+
 fn value_sales(case: Case) -> List<ValuedSale> {
+  claim if succeeds {
+    case.sales.all(sale => sale.can_be_valued(case.agreement, case.other_land, case.benchmarks))
+  }
+
+  claim if fails Problem(problem) { case.has(problem) and not case.is_complete() }
+  claim if fails TooLarge {} { not case.fits() }
   claim if succeeds { are_valued(result, case.sales, case) }
 
   var valued = List<ValuedSale>()

@@ -1,3 +1,4 @@
+import ./amounts { Money, Units }
 import ./samples { case_of, cost, sale, with_minimum }
 
 test "deductions are spread over sales at different rates" {
@@ -38,4 +39,13 @@ test "sales that are too large to add up are refused" {
   huge = sale(100_000_000, price: 900_000_000)
   expect recalculate(case_of([huge])).owed == 4_500_000_000_000_000
   expect recalculate(case_of([huge, huge])) fails TooLarge {}
+}
+
+test "the largest sale and the largest cost are worked out, and a little more is refused" {
+  most = Money.units(Int.max_value())
+  largest = sale(Units.units(Int.max_value()), price: 100)
+  expect recalculate(case_of([largest])).totals.value == most
+  expect recalculate(case_of([largest, sale(0.0001, price: 1)])) fails TooLarge {}
+  expect recalculate(case_of([largest], [cost("port", most)])).owed == 0
+  expect recalculate(case_of([], [cost("port", most), cost("fines", 0.01)])) fails TooLarge {}
 }

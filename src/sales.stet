@@ -41,6 +41,58 @@ pub spec fn Sale.whole_cents(self, benchmarks: Benchmarks) -> Int {
   amounts.worth_cents(@whole_units(), max(@price, floor))
 }
 
+// The value of what the company reported.
+pub spec fn Sale.reported_cents(self) -> Int {
+  amounts.worth_cents((@reported?.quantity else 0).units, @price)
+}
+
+spec fn Sale.draws_on(self, land: [Text]) -> Bool {
+  any source in @sources { land.has(source.area) and source.quantity > 0 }
+}
+
+// Whether the case has all that's needed to value the sale.
+pub spec fn Sale.can_be_valued(
+  self,
+  terms: Agreement,
+  other_land: [Text],
+  benchmarks: Benchmarks,
+) -> Bool {
+  @sources.all(source => terms.land.has(source.area) or other_land.has(source.area))
+    and (not @is_related or @benchmark(benchmarks) is not none)
+    and (not @draws_on(terms.land) or terms.rates.has(@product))
+}
+
+// Whether the problem names this sale, and what it says is true.
+pub spec fn Sale.has(
+  self,
+  problem: Problem,
+  terms: Agreement,
+  other_land: [Text],
+  benchmarks: Benchmarks,
+) -> Bool {
+  match problem {
+    :unknown_area(id, area) => id == @id
+      and @sources.any(source => source.area == area)
+      and not terms.land.has(area)
+      and not other_land.has(area)
+    :no_benchmark(id, product, month) => id == @id
+      and product == @product
+      and month == @month
+      and @is_related
+      and @benchmark(benchmarks) is none
+    :no_rates(id, product) =>
+      id == @id and product == @product and @draws_on(terms.land) and not terms.rates.has(product)
+    :area_listed_twice(_) | :sale_listed_twice(_) => false
+  }
+}
+
+// The higher of the sale's two values, ours for all of it and the company's.
+pub spec fn Sale.peak_cents(self, benchmarks: Benchmarks) -> Int {
+  claim result >= 0
+
+  max(@whole_cents(benchmarks), @reported_cents())
+}
+
 // The royalty on a quantity, before deductions.
 pub type Working {
   pub readonly quantity: Quantity,
@@ -129,6 +181,12 @@ pub fn value_sale(
   other_land: [Text],
   benchmarks: Benchmarks,
 ) -> ValuedSale {
+  claim if succeeds { sale.can_be_valued(terms, other_land, benchmarks) }
+  claim if fails Problem(problem) { sale.has(problem, terms, other_land, benchmarks) }
+  claim if fails TooLarge {} {
+    max(sale.whole_units(), sale.peak_cents(benchmarks)) > Int.max_value()
+  }
+
   claim if succeeds { result.sale == sale }
   claim if succeeds { result.meets_benchmark(benchmarks) }
   claim if succeeds { result.is_fairly_priced(benchmarks) }
@@ -141,7 +199,11 @@ pub fn value_sale(
   claim if succeeds { result.quotes_company() }
 
   // A misspelled area would otherwise take its production off the land.
-  for source in sale.sources {
+  for at, source in sale.sources {
+    invariant every each in sale.sources[..at] {
+      terms.land.has(each.area) or other_land.has(each.area)
+    }
+
     if not terms.land.has(source.area) and not other_land.has(source.area) {
       fail Problem.unknown_area(sale.id, source.area)
     }
@@ -150,6 +212,8 @@ pub fn value_sale(
   price = fair_price(sale, benchmarks)
   whole_value = amounts.value_of(quantity_from(sale.sources, _ => true), price)
   quantity = quantity_from(sale.sources, area => terms.land.has(area))
+  prove quantity.units <= sale.whole_units()
+  prove quantity.units * price.units <= sale.whole_units() * price.units
   as_reported = sale.as_reported()
   if quantity == 0 {
     return ValuedSale { sale, whole_value, on_land: none, as_reported }
