@@ -75,6 +75,8 @@ pub fn recalculate(case: Case) -> Recalculation fails Problem | TooLarge {
   spec mine = case.sales.sum(sale => sale.whole_cents(case.benchmarks))
 
   // A good case gets a figure, a bad one doesn't, and a refusal gives a true reason.
+  claim never panics
+  claim terminates
   claim if case.is_complete() and case.fits() { succeeds }
   claim if succeeds { case.is_complete() }
   claim if fails Problem(problem) { case.has(problem) }
