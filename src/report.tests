@@ -1,10 +1,17 @@
 import json
 import ./samples { case_of, cost, sale }
+import ./stories { Story }
 
 const example: [u8] = embed "../examples/red-range.json"
 const example_report: [u8] = embed "../examples/red-range.txt"
 
 fn report_on(case: Case) -> Text { write(case, royalty.recalculate(case)) }
+
+fn figure(word: Str?) -> Money {
+  Money.read((word else "").replace(",", "").trim_prefix("+")) else panic("that isn't a figure")
+}
+
+fn last_figure(line: Str) -> Money { figure(line.words().last()) }
 
 test "the example's report" {
   expect report_on(json.decode_strict<Case>(example)) == example_report.utf8_lossy()
@@ -29,4 +36,32 @@ test "a name can't forge a line" {
   forged = "x\nForged"
   case = Case { ..case_of([sale(10, price: 100)], [cost(forged, 1)]), title: forged }
   expect not report_on(case).contains("\nForged")
+}
+
+// In the example, neither the minimum nor the overall cap makes any difference.
+test "the figures that are printed are those that were worked out" (story: Story) {
+  case = story.to_case()
+  result = royalty.recalculate(case)
+  sections = write(case, result).split_text("\n\n").map(section => section.lines())
+  gap = result.owed - case.company_royalty
+  verdict = if gap > 0 { "Understated" } else if gap < 0 { "Overstated" } else { "Gap" }
+  expect sections[0][1..].map(last_figure) == [result.owed, case.company_royalty, gap.abs()]
+  expect sections[0][3].starts_with(verdict)
+
+  moves = result.differences.map(difference => difference.amount)
+  bridge = sections[1][1..].map(line => figure(line.words().first()))
+  expect bridge == [Money(case.company_royalty)] + moves + [Money(result.owed)]
+
+  totals = result.totals
+  expect sections[2][2..].sum(last_figure) == totals.gross_royalty
+  expect sections[3][2..].sum(last_figure) == result.deductions.before_overall_cap
+  expect sections[4][1..].map(last_figure) == [
+    result.sales.sum(sale => sale.whole_value),
+    totals.value,
+    totals.deductions,
+    totals.gross_royalty,
+    totals.royalty(),
+    case.agreement.minimum_payment,
+    result.owed,
+  ]
 }
