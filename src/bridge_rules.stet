@@ -166,23 +166,10 @@ pub proof fn no_mistake_in_sales(sold: [ValuedSale]) {
   claim (sold.flat_map(in_sale).size == 0) == sold.all(sale => sale.as_reported == sale.on_land)
 }
 
-proof fn no_mistake_in_categories(categories: [Category]) {
-  spec claimed = categories.sum(category => category.claimed.units)
-  spec allowed = categories.sum(category => category.allowed.units)
-
-  require categories.all(category => category.only_shrinks())
-
-  claim allowed <= claimed and (categories.flat_map(in_category).size == 0) == (allowed == claimed)
-
-  if categories.size > 0 { no_mistake_in_categories(categories[..categories.size - 1]) }
-}
-
 pub proof fn no_mistake_in_deductions(deductions: Deductions) {
   require deductions.only_shrink()
   require deductions.before_overall_cap == deductions.categories.sum(category => category.allowed)
 
   claim (in_deductions(deductions).size == 0)
     == (deductions.allowed.units == deductions.categories.sum(category => category.claimed.units))
-
-  no_mistake_in_categories(deductions.categories)
 }

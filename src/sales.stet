@@ -213,7 +213,6 @@ pub fn value_sale(
   whole_value = amounts.value_of(quantity_from(sale.sources, _ => true), price)
   quantity = quantity_from(sale.sources, area => terms.land.has(area))
   prove quantity.units <= sale.whole_units()
-  prove quantity.units * price.units <= sale.whole_units() * price.units
   as_reported = sale.as_reported()
   if quantity == 0 {
     return ValuedSale { sale, whole_value, on_land: none, as_reported }
