@@ -58,7 +58,9 @@ spec fn peak_of(sale: ValuedSale) -> Int {
   max(sale.land_value(), value_in(sale.as_reported)).units
 }
 
-pub spec fn is_never_marked_down(sale: ValuedSale) -> Bool {
+// Whether our price is at least the invoiced one, so that no half-corrected sale is worth more than
+// ours.
+spec fn is_never_marked_down(sale: ValuedSale) -> Bool {
   sale.as_reported is not some(theirs)
     or sale.on_land is not some(ours)
     or theirs.price <= ours.price
@@ -170,6 +172,9 @@ fn Bridge.correct_sales(edit self, sold: [ValuedSale]) {
       sold[..at].flat_map(rules.in_sale),
       rules.in_sale(sale),
     )
+
+    // Apart from this sale, the totals hold our figures for the earlier sales and the company's for
+    // the later ones. So taking it out leaves nothing negative, and putting it back stays in range.
     proof royalty_is_within_value(sold[..at])
     proof royalty_is_within_value(sold[at + 1..])
     proof royalty_is_within_value(sold)

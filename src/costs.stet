@@ -216,15 +216,39 @@ fn review_all(costs: [Cost], terms: Agreement, value: SalesValue) -> List<Catego
     categories.push(review(group.key, group.value, terms, value))
   }
 
-  proof sum_by_groups(costs, cost => cost.category, by_name, cost => cost.claimed.units)
-  proof sum_by_groups(costs, cost => cost.category, by_name, cost => named_cents(cost, terms))
-  proof sum_by_groups(
-    costs,
-    cost => cost.category,
-    by_name,
-    cost => borne_cents(cost, terms, value.land, mine),
-  )
+  proof groups_add_up(costs, by_name, terms, value.land, mine)
   categories
+}
+
+proof fn groups_add_up(
+  costs: [Cost],
+  by_name: Map<Text, List<Cost>>,
+  terms: Agreement,
+  land: Amount,
+  mine: Int,
+) {
+  spec groups = by_name.entry_list()
+
+  require every cost in costs { by_name.has(cost.category) }
+  require every name, own in by_name { identical(own, costs.filter(cost => cost.category == name)) }
+
+  claim groups.sum(group => claimed_total(group.value)) == claimed_total(costs) by {
+    sum_by_groups(costs, cost => cost.category, by_name, cost => cost.claimed.units)
+  }
+
+  claim groups.sum(group => named_total(group.value, terms)) == named_total(costs, terms) by {
+    sum_by_groups(costs, cost => cost.category, by_name, cost => named_cents(cost, terms))
+  }
+
+  claim groups.sum(group => borne_total(group.value, terms, land, mine))
+      == borne_total(costs, terms, land, mine) by {
+    sum_by_groups(
+      costs,
+      cost => cost.category,
+      by_name,
+      cost => borne_cents(cost, terms, land, mine),
+    )
+  }
 }
 
 fn review(name: Str, costs: [Cost], terms: Agreement, value: SalesValue) -> Category {
