@@ -53,6 +53,7 @@ before relying on a figure.
   and shows in the bridge.
 - A case is refused if it has an unknown or repeated field, an area that's in neither list or in
   both, a repeated sale id, a missing benchmark, a product from the land that has no rates, or a
-  value or total above about 92 million billion (or 922 trillion, for a sale's quantity).
+  value or total above about 92 million billion (or 922 trillion, for a sale's quantity). That
+  includes the totals partway through the bridge.
 - A sale's month only picks its benchmark. Every sale and cost that's entered is taken to be in the
   statement's period, and in one currency.

@@ -84,19 +84,45 @@ fn main() {
 ```
 
 ## What's proved, and what's tested
-**Proved,** whenever `recalculate` returns a figure:
-- The land's part of a sale to a related company is never valued below its benchmark.
+**Proved,** for every case that `recalculate` is given:
+- It gives a figure for any case that's complete and not too large. Complete means that each area is
+  in just one list, no sale id is repeated, each related sale has its benchmark, and each product
+  from the land has rates. Not too large means that no sale's quantity is over about 922 trillion,
+  and that the sales and the claimed costs each come to at most about 92 million billion. For that
+  limit, a sale counts at its whole value, or at what the company reported if that's more.
+- It refuses every incomplete case, and the reason that it gives is true of the case.
+- It always ends, and doesn't crash unless the machine runs out of memory.
+
+**Proved,** whenever it gives a figure:
+- A sale to a related company is never valued below the benchmark for its product and month. That
+  holds for the land's part, and for the whole sale, whose value sets the land's share of costs.
 - Each sale is paid on for exactly the quantity from the agreement's land, at the price in step 2 and
-  the agreement's rate for that price. A higher price never gets a lower rate.
-- No more is deducted than was claimed in the named categories, and no cap is passed.
-- What's owed is the sales' royalty less those deductions, as in step 5, and is never below the
-  minimum payment.
+  its product's rate for that price. A higher price never gets a lower rate.
+- The deductions are exactly those of step 4, up to the value of the land's sales. So the company
+  gets all that it's due, but nothing that isn't named, nothing over a cap, and no more of a whole
+  mine's cost than the land's share, to the nearest cent.
+- What's owed is the sales' royalty less those deductions, as in step 5, or else the minimum payment
+  if that's more. Each rounding is the one that NOTES.md gives.
 - The listed differences add up exactly to the gap between the two figures.
+- Each mistake has its own line, with its reason, its figures, and the amount by which correcting it
+  moves the royalty. The only other lines are for a top-up to the minimum.
+  [src/bridge_rules.stet](src/bridge_rules.stet) says what counts as a mistake.
+- The bridge is empty just when the statement is correct and needs no top-up. A correct statement
+  with a top-up has only the two lines for that. "Correct" takes the company to have used the
+  invoiced prices (question 6 in NOTES.md).
 
-**Only tested:** that the company gets all the deductions it's entitled to, the land's share of a
-whole mine's cost, the reason and the amount on each line of the bridge, which cases are refused,
-reading the file, and the printed report. The amount owed is compared with a separate model on
-generated cases, and a script adds up the printed bridge for 100,000 sales.
+**Where the proofs stop.** They go from a `Case` to a `Recalculation`. They show that the code follows
+our reading of the brief, and can't show that a real agreement reads the same way, or that what was
+entered is true.
 
-**Checked at run time:** the range of each number that's entered, the order of each rate scale, and
-that no total overflows.
+**Only tested:** reading the file, the printed report, the wording of reasons and refusals, the exit
+codes, the order of the cost categories, and that each line's amount has the sign that its reason
+suggests. The printed totals and the bridge's printed amounts are checked on generated cases, and a
+script adds up the printed bridge for 100,000 sales.
+
+In case a claim misstates a rule, the workings, the amount owed and each line of the bridge are also
+compared with a separate model. Its generated cases have several products, months, areas and rate
+scales, and both kinds of cap.
+
+**Checked at run time,** as a case is read or built: the range of each number, the order of each rate
+scale, and that each sale has a source.
