@@ -1,3 +1,4 @@
+import json
 import ./agreement { Agreement, Cap }
 import ./royalty { Case }
 import ./sales { Reported, Sale }
@@ -64,9 +65,11 @@ test "a company that paid the minimum isn't accused of bad arithmetic" {
     == [(:company_top_up(50), -30), (:minimum_payment(80), 30)]
 }
 
-// A case can't yet say at what price the company valued a sale. See NOTES.md, question 6.
-test "a company that used the benchmark itself gets lines that cancel" {
-  sold = reported_as(Sale { ..sale(10, price: 80), is_related: true }, 10, percent: 5)
-  expect lines(case_of([sold], company_royalty: 50))
-    == [(:company_arithmetic(40), -10), (:related_price("S1", 80, 100), 10)]
+test "a company that used the benchmark itself isn't accused of anything" {
+  sold = json.decode<Sale>("""
+    \{"id": "S1", "month": "2026-07", "product": "ore", "is_related": true, "price": 80,
+     "sources": [\{"area": "east", "quantity": 10}],
+     "reported": \{"quantity": 10, "price": 100, "percent": 5}}
+    """)
+  expect lines(case_of([sold], company_royalty: 50)) == []
 }
