@@ -18,6 +18,8 @@ pub type Reason =
   | not_reported(sale: Text, actual: Quantity)
   | land_quantity(sale: Text, reported: Quantity, actual: Quantity)
   | related_price(sale: Text, invoiced: Price, benchmark: Price)
+  // The company used a price of its own, which is neither the invoiced one nor the right one.
+  | price(sale: Text, used: Price, fair: Price)
   | rate(sale: Text, applied: Percent, agreed: Percent)
   | not_named(category: Text, disallowed: Amount)
   | other_lands_share(category: Text, disallowed: Amount)

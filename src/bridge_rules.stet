@@ -3,7 +3,7 @@
 import ./amounts { Amount, Percent, Price, Quantity }
 import ./bridge { Difference, Reason }
 import ./costs { Category, Deductions }
-import ./sales { ValuedSale, Working }
+import ./sales { Sale, ValuedSale, Working }
 import ./totals
 
 pub spec data Line { reason: Reason, cents: Int }
@@ -44,6 +44,11 @@ spec fn excess(claimed: Amount, due: Amount) -> Amount {
   if claimed > due { claimed - due } else { 0 }
 }
 
+// The invoiced price is only ever wrong for being below a related company's benchmark.
+spec fn mispriced(sale: Sale, used: Price, fair: Price) -> Reason {
+  if used == sale.price { :related_price(sale.id, used, fair) } else { :price(sale.id, used, fair) }
+}
+
 // A sale that only one side counts is one mistake. Otherwise each figure that's wrong is one.
 pub spec fn in_sale(valued: ValuedSale) -> [Mistake] {
   claim (result.size == 0) == (valued.as_reported == valued.on_land)
@@ -59,7 +64,7 @@ pub spec fn in_sale(valued: ValuedSale) -> [Mistake] {
       isolated = worth(ours.quantity, theirs.price, theirs.percent)
       revalued = worth(ours.quantity, ours.price, theirs.percent)
       quantity = misstated(:land_quantity(id, theirs.quantity, ours.quantity), stated, isolated)
-      price = misstated(:related_price(id, theirs.price, ours.price), isolated, revalued)
+      price = misstated(mispriced(valued.sale, theirs.price, ours.price), isolated, revalued)
       rate = misstated(:rate(id, theirs.percent, ours.percent), revalued, right)
       (if theirs.quantity != ours.quantity { quantity } else { [] })
         + (if theirs.price != ours.price { price } else { [] })

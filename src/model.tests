@@ -5,7 +5,7 @@ import ./bridge { Difference, Reason }
 import ./royalty { Case, recalculate }
 import ./sales { Reported, Sale, Source }
 import ./samples { case_of, cost, sale }
-import ./stories { Bill, Cents, Deal, Kind, Limit, Story, money }
+import ./stories { Bill, Cents, Deal, Kind, Limit, Quote, Story, money }
 
 fn Story.owed(self) -> Amount { recalculate(@to_case()).owed }
 
@@ -73,7 +73,7 @@ fn Story.modelled_cents(self) -> Int { max(net_royalty(@our_rows(), @deducted())
 
 fn their_row(deal: Deal) -> Row {
   (quantity, points) = deal.reported else (0, 0)
-  Row { quantity, price: deal.price.fine(), points }
+  Row { quantity, price: (deal.valued_at else deal.price).fine(), points }
 }
 
 // A statement as it's corrected. Its royalty is worked out afresh for each line.
@@ -100,11 +100,11 @@ fn Row.shown(self) -> (Quantity, Price, Percent) {
   (Units.units(@quantity), PerUnit.units(@price), Percentage.units(@points))
 }
 
-fn Draft.amend_sale(edit self, at: Int, ours: Row) {
+fn Draft.amend_sale(edit self, at: Int, deal: Deal, ours: Row) {
   id = "S{at + 1}"
   theirs = @rows[at]
-  (reported, invoiced, applied) = theirs.shown()
-  (actual, benchmark, agreed) = ours.shown()
+  (reported, used, applied) = theirs.shown()
+  (actual, fair, agreed) = ours.shown()
   if reported == 0 {
     if actual > 0 { @amend(at, ours, :not_reported(id, actual)) }
     return
@@ -112,7 +112,14 @@ fn Draft.amend_sale(edit self, at: Int, ours: Row) {
 
   @amend(at, Row { ..theirs, quantity: ours.quantity }, :land_quantity(id, reported, actual))
   if actual == 0 { return }
-  @amend(at, Row { ..ours, points: theirs.points }, :related_price(id, invoiced, benchmark))
+  is_cheap_invoice = deal.is_related and deal.price.fine() == theirs.price and used < fair
+  reason: Reason = if is_cheap_invoice {
+    :related_price(id, used, fair)
+  } else {
+    :price(id, used, fair)
+  }
+
+  @amend(at, Row { ..ours, points: theirs.points }, reason)
   @amend(at, ours, :rate(id, applied, agreed))
 }
 
@@ -126,7 +133,7 @@ fn Story.modelled_bridge(self) -> List<Difference> {
     draft.list(:company_arithmetic(money(workings)), workings)
   }
 
-  for at, ours in @our_rows() { draft.amend_sale(at, ours) }
+  for at, ours in @our_rows() { draft.amend_sale(at, @deals[at], ours) }
   for kind in Set.of(@bills.map(bill => bill.kind)) {
     of_kind = @bills.filter(bill => bill.kind == kind).sum(bill => Int(bill.claimed))
     if kind is :fines {
@@ -149,7 +156,8 @@ fn Story.corrected_case(self) -> Case {
   var story = Story { ..self, bills: [], minimum: 0 }
   story.deals = @deals.map(deal => {
     row = @our_row(deal)
-    Deal { ..deal, price: :exactly(row.price), reported: (row.quantity, row.points) }
+    valued_at: Quote? = if row.price == deal.price.fine() { none } else { :exactly(row.price) }
+    Deal { ..deal, valued_at, reported: (row.quantity, row.points) }
   })
 
   var left = @deducted()
@@ -252,6 +260,7 @@ test "each difference moves the royalty the way that its reason says" (story: St
       } else {
         line.amount <= 0
       }
+      :price(_, used, fair) => if fair > used { line.amount >= 0 } else { line.amount <= 0 }
       :land_quantity(_, reported, actual) => if actual > reported {
         line.amount >= 0
       } else {

@@ -52,6 +52,7 @@ pub fn describe(reason: Reason) -> Text {
     :related_price(sale, invoiced, benchmark) =>
       "Sale {sale}: sold to a related company at {price(invoiced)}, "
         + "below the benchmark of {price(benchmark)}"
+    :price(sale, used, fair) => "Sale {sale}: the price should be {price(fair)}, not {price(used)}"
     :rate(sale, applied, agreed) =>
       "Sale {sale}: the agreement's rate is {percent(agreed)}, not {percent(applied)}"
     :not_named(category, cost) => "Cost {category}: {money(cost)} isn't named in the agreement"

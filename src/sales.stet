@@ -23,7 +23,12 @@ pub type Sources = List<Source> where it.size > 0, "can't be empty"
 pub data Source { area: Text, quantity: Quantity }
 
 // The quantity that the company counted as the land's, and the rate that it applied.
-pub data Reported { quantity: Quantity, percent: Percent }
+pub data Reported {
+  quantity: Quantity,
+  percent: Percent,
+  // The price at which it valued the sale. This is none if it used the invoiced one.
+  price: Price? = none,
+}
 
 // By product, and then by month.
 pub type Benchmarks = Map<Text, Map<YearMonth, Price>>
@@ -142,13 +147,13 @@ pub spec fn ValuedSale.wholly_meets_benchmark(self, benchmarks: Benchmarks) -> B
       and @whole_value.units * 1_000_000 >= @sale.whole_units() * benchmark.units)
 }
 
-// Whether the company's version has its own quantity and rate, and the invoiced price.
+// Whether the company's version has its own quantity, price and rate.
 pub spec fn ValuedSale.quotes_company(self) -> Bool {
   reported = @sale.reported else return @as_reported is none
   theirs = @as_reported else return reported.quantity == 0
   theirs.quantity == reported.quantity
     and theirs.quantity > 0
-    and theirs.price == @sale.price
+    and theirs.price == (reported.price else @sale.price)
     and theirs.percent == reported.percent
 }
 

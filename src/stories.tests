@@ -52,6 +52,8 @@ pub data Deal {
   price: Quote,
   is_related: Bool,
   reported: (Tally, Points)?,
+  // The price in the company's statement, if it's given.
+  valued_at: Quote?,
 }
 
 pub data Bill { kind: Kind, claimed: Cents, whole_mine: Cents? }
@@ -112,7 +114,11 @@ fn Deal.to_sale(self) -> Sale {
     price: PerUnit.units(@price.fine()),
     sources: @lots.map(((area, fine)) => Source { area: area.name, quantity: Units.units(fine) }),
     reported: @reported.map(((quantity, points)) => {
-      Reported { quantity: Units.units(quantity), percent: Percentage.units(points) }
+      Reported {
+        quantity: Units.units(quantity),
+        percent: Percentage.units(points),
+        price: @valued_at.map(quote => Price(PerUnit.units(quote.fine()))),
+      }
     }),
   }
 }
