@@ -15,11 +15,7 @@ before relying on a figure.
    statement's period. Neither a top-up nor an unused deduction carries forward.
 5. **Can a sale or a cost be negative, as a credit note is?** We refuse one. Enter the final figures
    of the sale or the cost that it corrects.
-6. **Does a statement ever value a related sale at its benchmark already?** We take the company to
-   have used the invoiced price, since a case has no field for another. If it did use the benchmark,
-   the amount owed is still right, but the bridge has two lines that cancel, and the first wrongly
-   blames the company's arithmetic. Entering the benchmark as the sale's `price` avoids that.
-7. **Should a correct top-up to the minimum be listed?** We list it, as two lines that cancel: the
+6. **Should a correct top-up to the minimum be listed?** We list it, as two lines that cancel: the
    company's top-up and ours.
 
 ## Rules that must always hold
@@ -31,8 +27,7 @@ before relying on a figure.
 6. The listed differences add up exactly to the gap between the company's figure and ours.
 7. The land bears only its share of a whole mine's cost, and the company gets every deduction that
    it's due.
-8. Each mistake has its own line in the bridge. A correct statement has none, but see questions 6
-   and 7.
+8. Each mistake has its own line in the bridge. A correct statement has none, but see question 6.
 
 ## Other rules
 - A sale's value is rounded up to the cent, so that rounding can't take it below its benchmark. A

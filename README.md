@@ -45,6 +45,7 @@ A case is one JSON file, for one statement. Start from [the example](examples/re
 | `benchmarks` | Prices by product and month. Every sale to a related company needs one. |
 | `sales` | All of the mine's sales, each with an `id`, `month`, `product`, `is_related`, the invoiced `price` for one unit, and `sources`: the `quantity` that came from each `area`. |
 | `sales[].reported` | The `quantity` that the company counted as the land's, and the `percent` that it applied. Leave this out if the statement left the sale out. |
+| `sales[].reported.price` | The price at which the company valued the sale, if that wasn't the invoiced one. It may have used the benchmark itself, for instance. |
 | `costs` | What the company deducted, each with a `category` and the amount `claimed`. |
 | `costs[].whole_mine_cost` | For a cost that served the whole mine, its full amount. Without this, the cost is taken to be the land's alone. |
 
@@ -89,7 +90,8 @@ fn main() {
   in just one list, no sale id is repeated, each related sale has its benchmark, and each product
   from the land has rates. Not too large means that no sale's quantity is over about 922 trillion,
   and that the sales and the claimed costs each come to at most about 92 million billion. For that
-  limit, a sale counts at its whole value, or at what the company reported if that's more.
+  limit, a sale counts at its whole value, using the company's quantity or price if that gives
+  more.
 - It refuses every incomplete case, and the reason that it gives is true of the case.
 - It always ends, and doesn't crash unless the machine runs out of memory.
 
@@ -108,8 +110,7 @@ fn main() {
   moves the royalty. The only other lines are for a top-up to the minimum.
   [src/bridge_rules.stet](src/bridge_rules.stet) says what counts as a mistake.
 - The bridge is empty just when the statement is correct and needs no top-up. A correct statement
-  with a top-up has only the two lines for that. "Correct" takes the company to have used the
-  invoiced prices (question 6 in NOTES.md).
+  with a top-up has only the two lines for that.
 
 **Where the proofs stop.** They go from a `Case` to a `Recalculation`. They show that the code follows
 our reading of the brief, and can't show that a real agreement reads the same way, or that what was

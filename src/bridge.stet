@@ -57,15 +57,10 @@ spec fn Bridge.has_moved(self, before: Bridge, value: Int, gross: Int, deduction
 pub spec fn peak_cents(sold: [ValuedSale]) -> Int { sold.sum(sale => peak_of(sale)) }
 
 spec fn peak_of(sale: ValuedSale) -> Int {
-  max(sale.land_value(), value_in(sale.as_reported)).units
-}
-
-// Whether our price is at least the invoiced one, so that no half-corrected sale is worth more than
-// ours.
-spec fn is_never_marked_down(sale: ValuedSale) -> Bool {
-  sale.as_reported is not some(theirs)
-    or sale.on_land is not some(ours)
-    or theirs.price <= ours.price
+  // Partway through, the sale has our quantity and the company's price.
+  halfway =
+    amounts.worth_cents((sale.on_land?.quantity else 0).units, sale.as_reported?.price else 0)
+  max(max(sale.land_value(), value_in(sale.as_reported)).units, halfway)
 }
 
 // Makes every correction but the minimum payment. No line is a balancing item: the totals arrive at
@@ -79,7 +74,6 @@ pub fn build(
   proved require deductions.before_overall_cap
     == deductions.categories.sum(category => category.allowed)
   proved require deductions.only_shrink()
-  proved require sold.all(is_never_marked_down)
   claim if fails {
     max(peak_cents(sold), deductions.categories.sum(each => each.claimed.units)) > Int.max_value()
   }
@@ -156,7 +150,6 @@ proof fn royalty_is_within_value(sold: [ValuedSale]) {
 }
 
 fn Bridge.correct_sales(edit self, sold: [ValuedSale]) {
-  proved require sold.all(is_never_marked_down)
   proved require @totals.value == sold.sum(sale => value_in(sale.as_reported))
   proved require @totals.gross_royalty == sold.sum(sale => royalty_in(sale.as_reported))
   claim if fails { peak_cents(sold) > Int.max_value() }
@@ -195,7 +188,6 @@ fn Bridge.correct_sale(edit self, valued: ValuedSale) {
   spec value = valued.land_value() - value_in(valued.as_reported)
   spec gross = valued.royalty() - royalty_in(valued.as_reported)
   spec other_value = (old @totals.value - value_in(valued.as_reported)).units
-  proved require is_never_marked_down(valued)
   proved require 0
     <= @totals.gross_royalty - royalty_in(valued.as_reported)
     <= @totals.value - value_in(valued.as_reported)
@@ -214,7 +206,12 @@ fn Bridge.correct_sale(edit self, valued: ValuedSale) {
       isolated = Working(ours.quantity, theirs.price, theirs.percent)
       revalued = Working(ours.quantity, ours.price, theirs.percent)
       @rework(:land_quantity(id, theirs.quantity, ours.quantity), theirs, isolated)
-      @rework(:related_price(id, theirs.price, ours.price), isolated, revalued)
+      if theirs.price == valued.sale.price {
+        @rework(:related_price(id, theirs.price, ours.price), isolated, revalued)
+      } else {
+        @rework(:price(id, theirs.price, ours.price), isolated, revalued)
+      }
+
       @rework(:rate(id, theirs.percent, ours.percent), revalued, ours)
     }
   }

@@ -1,4 +1,3 @@
-import json
 import ./agreement { Agreement, Cap }
 import ./royalty { Case }
 import ./sales { Reported, Sale }
@@ -65,11 +64,19 @@ test "a company that paid the minimum isn't accused of bad arithmetic" {
     == [(:company_top_up(50), -30), (:minimum_payment(80), 30)]
 }
 
+fn valued_at(sold: Sale, price: Price) -> Sale {
+  Sale { ..sold, reported: Reported { quantity: 10, percent: 5, price } }
+}
+
 test "a company that used the benchmark itself isn't accused of anything" {
-  sold = json.decode<Sale>("""
-    \{"id": "S1", "month": "2026-07", "product": "ore", "is_related": true, "price": 80,
-     "sources": [\{"area": "east", "quantity": 10}],
-     "reported": \{"quantity": 10, "price": 100, "percent": 5}}
-    """)
+  sold = valued_at(Sale { ..sale(10, price: 80), is_related: true }, 100)
   expect lines(case_of([sold], company_royalty: 50)) == []
+}
+
+test "a price that's neither the invoice's nor the benchmark is put down to its sale" {
+  related = Sale { ..sale(10, price: 80), is_related: true }
+  sold = each(related, sale(10, price: 100))
+  expect lines(case_of([valued_at(sold, 90)], company_royalty: 45)) == [(:price("S1", 90, 100), 5)]
+  expect lines(case_of([valued_at(sold, 120)], company_royalty: 60))
+    == [(:price("S1", 120, 100), -10)]
 }

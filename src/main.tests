@@ -14,6 +14,13 @@ test "the example's report is printed" with scenarios {
   })
 }
 
+test "the price that the company used can be entered" with scenarios {
+  case = example.utf8_lossy().replace(`40000, "percent"`, `40000, "price": 108, "percent"`)
+  with_case(case, () => {
+    expect run_command("case.json").stdout.contains("Sale S-2: the price should be 125, not 108\n")
+  })
+}
+
 // Each of these is one edit to the example.
 table Mistake    | right: Str            | wrong: Str       | message: Str {
   misspelled_cap | "max_amount"          | "max_amuont"     | `"agreement.deductions.*": line 15: max_amuont isn't allowed here. Did you mean max_amount?`

@@ -46,9 +46,10 @@ pub spec fn Sale.whole_cents(self, benchmarks: Benchmarks) -> Int {
   amounts.worth_cents(@whole_units(), max(@price, floor))
 }
 
-// The value of what the company reported.
+// The value at the company's price of what it reported, or of all that was sold if that's more.
 pub spec fn Sale.reported_cents(self) -> Int {
-  amounts.worth_cents((@reported?.quantity else 0).units, @price)
+  reported = @reported else return 0
+  amounts.worth_cents(max(reported.quantity.units, @whole_units()), reported.price else @price)
 }
 
 spec fn Sale.draws_on(self, land: [Text]) -> Bool {
@@ -91,7 +92,7 @@ pub spec fn Sale.has(
   }
 }
 
-// The higher of the sale's two values, ours for all of it and the company's.
+// The higher of the sale's two values, at our price and at the company's.
 pub spec fn Sale.peak_cents(self, benchmarks: Benchmarks) -> Int {
   claim result >= 0
 
@@ -234,7 +235,8 @@ pub fn value_sale(
 
 fn Sale.as_reported(self) -> Working? {
   reported = try @reported
-  if reported.quantity == 0 { none } else { Working(reported.quantity, @price, reported.percent) }
+  if reported.quantity == 0 { return none }
+  Working(reported.quantity, reported.price else @price, reported.percent)
 }
 
 fn fair_price(sale: Sale, benchmarks: Benchmarks) -> Price {
