@@ -33,6 +33,12 @@ test "the reasons that the example doesn't have" {
   expect describe(:minimum_payment(80)) == "Top-up to the minimum payment of 80.00"
 }
 
+test "a mine that's all on the land isn't told that a cost belongs to other land" {
+  overclaimed = case_of([sale(10, price: 100)], [cost("port", 300, whole_mine_cost: 240)])
+  idle = case_of([], [cost("port", 300, whole_mine_cost: 300)])
+  expect not report_on(each(overclaimed, idle)).contains("other land")
+}
+
 test "a name can't forge a line" {
   forged = "x\nForged"
   case = Case { ..case_of([sale(10, price: 100)], [cost(forged, 1)]), title: forged }
