@@ -271,6 +271,39 @@ test "each difference moves the royalty the way that its reason says" (story: St
   }
 }
 
+fn Story.bills_for(self, category: Str) -> List<Bill> {
+  @bills.filter(bill => bill.kind.name == category)
+}
+
+fn claimed_in(bills: [Bill]) -> Int { bills.sum(bill => Int(bill.claimed)) }
+
+// The most that other land can be said to bear of these bills, going by what it sold.
+fn Story.most_off_land(self, bills: [Bill]) -> Int {
+  mine = @mine_value()
+  elsewhere = mine - @land_value()
+  if elsewhere == 0 { return 0 }
+  bills.sum(bill => (Int(bill.whole_mine else 0) * elsewhere).ceil_div(mine))
+}
+
+// The model and the claims could both give a line the wrong name, so this goes by the line's words.
+test "what the bridge says of a cost is true" (story: Story) {
+  claimed = claimed_in(story.bills)
+  for line in recalculate(story.to_case()).differences {
+    expect match line.reason {
+      :not_named(name, cost) => name == "fines" and cost.units == claimed_in(story.bills_for(name))
+      :other_lands_share(name, cost) => cost.units <= story.most_off_land(story.bills_for(name))
+      :over_cap(name, cost) => {
+        kind = Kind.from_name(name) else panic("every category is a kind")
+        own = claimed_in(story.bills_for(name))
+        cost.units <= own - story.capped(own, story.limits[Int(kind)])
+      }
+      :over_overall_cap(cost) => cost.units <= claimed - story.capped(claimed, story.overall_limit)
+      :over_sales_value(cost) => cost.units <= claimed - story.land_value()
+      else => true
+    }
+  }
+}
+
 test "figures of any size are either worked out or refused" (
   deals: [(Quantity, Quantity, Price, Reported?)],
   bills: [(Kind, Amount, Amount?)],
