@@ -17,6 +17,9 @@ before relying on a figure.
    of the sale or the cost that it corrects.
 6. **Should a correct top-up to the minimum be listed?** We list it, as two lines that cancel: the
    company's top-up and ours.
+7. **Can a company deduct a cost that served only other land?** We take it not to have, and a case
+   can't say so. If one did, give that cost a `whole_mine_cost` of 0. The amount owed is then right,
+   but the line says that the cost is over what the whole mine spent.
 
 ## Rules that must always hold
 1. A sale to a related company is never valued below its benchmark.
@@ -44,6 +47,8 @@ before relying on a figure.
   share of the mine's costs.
 - The company is never allowed more of a cost than it claimed, and deductions stop at the value of
   the land's sales.
+- Any part of a claim that's above the whole mine's cost has its own line, before other land's
+  share. Other land has no share of a cost unless it sold something.
 - Names have to match exactly, including capitals. A cost category that doesn't match is disallowed,
   and shows in the bridge.
 - A case is refused if it has an unknown or repeated field, an area that's in neither list or in

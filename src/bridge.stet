@@ -22,6 +22,8 @@ pub type Reason =
   | price(sale: Text, used: Price, fair: Price)
   | rate(sale: Text, applied: Percent, agreed: Percent)
   | not_named(category: Text, disallowed: Amount)
+  // The company claimed more than the whole mine's cost came to.
+  | over_whole_cost(category: Text, disallowed: Amount)
   | other_lands_share(category: Text, disallowed: Amount)
   | over_cap(category: Text, disallowed: Amount)
   | over_overall_cap(disallowed: Amount)
@@ -256,8 +258,10 @@ fn Bridge.correct_category(edit self, category: Category) {
     return @disallow(:not_named(category.name, unnamed), unnamed)
   }
 
-  off_land: Amount = category.claimed - category.on_land
+  unspent: Amount = category.claimed - category.spent
+  off_land: Amount = category.spent - category.on_land
   over_cap: Amount = category.on_land - category.allowed
+  @disallow(:over_whole_cost(category.name, unspent), unspent)
   @disallow(:other_lands_share(category.name, off_land), off_land)
   @disallow(:over_cap(category.name, over_cap), over_cap)
 }

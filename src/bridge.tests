@@ -44,10 +44,16 @@ test "each way of disallowing a cost has its own line" {
   terms = Agreement { ..case.agreement, overall_cap: Cap { max_amount: 180 } }
   expect lines(Case { ..case, agreement: terms }) == [
     (:not_named("fines", 40), 2),
-    (:other_lands_share("freight", 60), 3),
+    (:over_whole_cost("freight", 60), 3),
     (:over_cap("freight", 140), 7),
     (:over_overall_cap(20), 1),
   ]
+}
+
+test "a claim above the whole mine's cost is told apart from other land's share" {
+  sold = [honest_sale(), sale(30, price: 100, area: "other")]
+  expect lines(case_of(sold, [cost("port", 500, whole_mine_cost: 400)], company_royalty: 25))
+    == [(:over_whole_cost("port", 100), 5), (:other_lands_share("port", 300), 15)]
 }
 
 test "a correction that moves nothing is still listed" {

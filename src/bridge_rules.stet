@@ -81,9 +81,11 @@ pub spec fn in_category(category: Category) -> [Mistake] {
     return overclaimed(:not_named(name, category.claimed), category.claimed)
   }
 
-  off_land = excess(category.claimed, category.on_land)
+  unspent = excess(category.claimed, category.spent)
+  off_land = excess(category.spent, category.on_land)
   over_cap = excess(category.on_land, category.allowed)
-  overclaimed(:other_lands_share(name, off_land), off_land)
+  overclaimed(:over_whole_cost(name, unspent), unspent)
+    + overclaimed(:other_lands_share(name, off_land), off_land)
     + overclaimed(:over_cap(name, over_cap), over_cap)
 }
 

@@ -19,6 +19,8 @@ pub data Category {
   name: Text,
   is_named: Bool,
   claimed: Amount,
+  // This leaves out any part of a claim that's more than the whole mine's cost.
+  spent: Amount,
   // What's left once other land's share is taken out.
   on_land: Amount,
   allowed: Amount,
@@ -40,7 +42,7 @@ pub spec fn Category.keeps_to(self, terms: Agreement, land_value: Amount) -> Boo
 
 // Whether each step only takes something off, and leaves nothing of a category that isn't named.
 pub spec fn Category.only_shrinks(self) -> Bool {
-  @allowed <= @on_land <= @claimed and (@is_named or @allowed == 0)
+  @allowed <= @on_land <= @spent <= @claimed and (@is_named or @allowed == 0)
 }
 
 pub spec fn Deductions.only_shrink(self) -> Bool {
@@ -79,13 +81,19 @@ spec fn named_cents(cost: Cost, terms: Agreement) -> Int {
   if terms.deductions.has(cost.category) { cost.claimed.units } else { 0 }
 }
 
+spec fn Cost.spent_cents(self) -> Int {
+  min(@claimed.units, (@whole_mine_cost else @claimed).units)
+}
+
 // What the land bears of a cost: the claim, or its share of a whole mine's cost if that's less.
+// Other land has no share unless it sold something.
 pub spec fn Cost.land_cents(self, land: Amount, mine: Int) -> Int {
   opaque
 
-  claim 0 <= result <= @claimed.units
+  claim 0 <= result <= @spent_cents()
 
   whole = @whole_mine_cost else return @claimed.units
+  if mine <= land.units { return @spent_cents() }
   min(@claimed.units, amounts.nearest(whole.units * land.units, mine))
 }
 
@@ -93,6 +101,7 @@ pub spec fn Cost.land_cents(self, land: Amount, mine: Int) -> Int {
 spec fn Category.is_due_for(self, own: [Cost], terms: Agreement, land: Amount, mine: Int) -> Bool {
   @is_named == terms.deductions.has(@name)
     and @claimed.units == own.sum(cost => cost.claimed.units)
+    and @spent.units == own.sum(cost => cost.spent_cents())
     and @on_land.units == own.sum(cost => cost.land_cents(land, mine))
     and @allowed.units
       == if terms.deductions.get(@name) is some(cap) {
@@ -268,16 +277,20 @@ fn review(name: Str, costs: [Cost], terms: Agreement, value: SalesValue) -> Cate
   claim if succeeds { result.allowed.units <= named_total(costs, terms) }
 
   claimed = amounts.total(costs, cost => cost.claimed)
+  spent = amounts.total(costs, cost => cost.spent())
   on_land = amounts.total(costs, cost => cost.land_share(value))
   cap = terms.deductions.get(name)
   allowed: Amount = if cap is some(named) { named.limit(on_land, value.land) } else { 0 }
-  Category { name, is_named: cap is not none, claimed, on_land, allowed }
+  Category { name, is_named: cap is not none, claimed, spent, on_land, allowed }
 }
+
+fn Cost.spent(self) -> Amount { min(@claimed, @whole_mine_cost else @claimed) }
 
 // The company never gets more than it claimed.
 fn Cost.land_share(self, value: SalesValue) -> Amount {
   claim result.units == @land_cents(value.land, value.mine.units)
 
   whole = @whole_mine_cost else return @claimed
+  if value.land == value.mine { return @spent() }  // This includes a mine that sold nothing.
   min(@claimed, amounts.share_of(whole, value.land, value.mine))
 }

@@ -13,8 +13,15 @@ test "only a named category is deducted" {
 test "splitting a cost doesn't get it past its cap" {
   costs = [cost("freight", 60), cost("port", 5), cost("freight", 60)]
   expect allow(costs, samples.terms(), value).categories == [
-    Category { name: "freight", is_named: true, claimed: 120, on_land: 120, allowed: 100 },
-    Category { name: "port", is_named: true, claimed: 5, on_land: 5, allowed: 5 },
+    Category {
+      name: "freight",
+      is_named: true,
+      claimed: 120,
+      spent: 120,
+      on_land: 120,
+      allowed: 100,
+    },
+    Category { name: "port", is_named: true, claimed: 5, spent: 5, on_land: 5, allowed: 5 },
   ]
 }
 

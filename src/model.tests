@@ -52,12 +52,22 @@ fn Story.capped(self, cents: Int, limit: Limit) -> Int {
   most
 }
 
+fn Story.bills_for(self, category: Str) -> List<Bill> {
+  @bills.filter(bill => bill.kind.name == category)
+}
+
+fn claimed_in(bills: [Bill]) -> Int { bills.sum(bill => Int(bill.claimed)) }
+
+fn unspent_in(bills: [Bill]) -> Int {
+  bills.sum(bill => if bill.whole_mine is some(whole) { max(bill.claimed - whole, 0) } else { 0 })
+}
+
 fn Story.on_land(self, kind: Kind) -> Int {
   land = @land_value()
   mine = @mine_value()
   @bills.filter(bill => bill.kind == kind).sum(bill => {
     whole = bill.whole_mine else return Int(bill.claimed)
-    min(bill.claimed, nearest(whole * land, mine))
+    min(bill.claimed, if mine == 0 { Int(whole) } else { nearest(whole * land, mine) })
   })
 }
 
@@ -139,7 +149,12 @@ fn Story.modelled_bridge(self) -> List<Difference> {
     if kind is :fines {
       draft.disallow(of_kind, cost => :not_named(kind.name, cost))
     } else {
-      draft.disallow(of_kind - @on_land(kind), cost => :other_lands_share(kind.name, cost))
+      unspent = unspent_in(@bills_for(kind.name))
+      draft.disallow(unspent, cost => :over_whole_cost(kind.name, cost))
+      draft.disallow(
+        of_kind - unspent - @on_land(kind),
+        cost => :other_lands_share(kind.name, cost),
+      )
       draft.disallow(@on_land(kind) - @allowed(kind), cost => :over_cap(kind.name, cost))
     }
   }
@@ -271,12 +286,6 @@ test "each difference moves the royalty the way that its reason says" (story: St
   }
 }
 
-fn Story.bills_for(self, category: Str) -> List<Bill> {
-  @bills.filter(bill => bill.kind.name == category)
-}
-
-fn claimed_in(bills: [Bill]) -> Int { bills.sum(bill => Int(bill.claimed)) }
-
 // The most that other land can be said to bear of these bills, going by what it sold.
 fn Story.most_off_land(self, bills: [Bill]) -> Int {
   mine = @mine_value()
@@ -291,6 +300,7 @@ test "what the bridge says of a cost is true" (story: Story) {
   for line in recalculate(story.to_case()).differences {
     expect match line.reason {
       :not_named(name, cost) => name == "fines" and cost.units == claimed_in(story.bills_for(name))
+      :over_whole_cost(name, cost) => cost.units == unspent_in(story.bills_for(name))
       :other_lands_share(name, cost) => cost.units <= story.most_off_land(story.bills_for(name))
       :over_cap(name, cost) => {
         kind = Kind.from_name(name) else panic("every category is a kind")

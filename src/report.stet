@@ -56,6 +56,8 @@ pub fn describe(reason: Reason) -> Text {
     :rate(sale, applied, agreed) =>
       "Sale {sale}: the agreement's rate is {percent(agreed)}, not {percent(applied)}"
     :not_named(category, cost) => "Cost {category}: {money(cost)} isn't named in the agreement"
+    :over_whole_cost(category, cost) =>
+      "Cost {category}: {money(cost)} is over what the whole mine spent"
     :other_lands_share(category, cost) => "Cost {category}: {money(cost)} belongs to other land"
     :over_cap(category, cost) => "Cost {category}: {money(cost)} is over its cap"
     :over_overall_cap(cost) => "All costs: {money(cost)} is over the overall cap"

@@ -28,6 +28,8 @@ test "the reasons that the example doesn't have" {
   expect describe(:not_reported("S1", 0.5))
     == "Sale S1: 0.5 came from the land, and none was reported"
   expect describe(:price("S1", 95, 100)) == "Sale S1: the price should be 100, not 95"
+  expect describe(:over_whole_cost("port", 60))
+    == "Cost port: 60.00 is over what the whole mine spent"
   expect describe(:over_overall_cap(20)) == "All costs: 20.00 is over the overall cap"
   expect describe(:over_sales_value(20)) == "All costs: 20.00 is over the value of the land's sales"
   expect describe(:minimum_payment(80)) == "Top-up to the minimum payment of 80.00"
