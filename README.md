@@ -65,21 +65,21 @@ quantity, price and rate, then the costs, and then the minimum. Corrections affe
 line's amount is what it adds after those above it. Another order would give the same total.
 
 ## As a library
-Call `recalculate` in [src/royalty.stet](src/royalty.stet). It reads no files, and either returns a
-`Recalculation` or fails with a `Problem` or `TooLarge`. From a file in src/:
+Add this folder to your project with `stet add DIR council/royalty`, and call `recalculate`. It reads
+no files, and either returns a `Recalculation` or fails with a `Problem` or `TooLarge`.
+[royalty.stet](royalty.stet) lists all that you can use.
 
 ```stet
 import io
 import json
-import ./report
-import ./royalty { Case }
+import council/royalty { Case }
 
 fn main() {
-  case = json.decode_strict<Case>(io.read("examples/red-range.json"))
+  case = json.decode_strict<Case>(io.read("case.json"))
   result = royalty.recalculate(case)
   Console.print("{result.owed} is owed")
   for difference in result.differences {
-    Console.print("{difference.amount}: {report.describe(difference.reason)}")
+    Console.print("{difference.amount}: {royalty.describe(difference.reason)}")
   }
 }
 ```

@@ -18,5 +18,8 @@ test "a caller can change a case, and tell why one is refused" {
   case = json.decode_strict<Case>(example)
   rail = Cost { category: "rail", claimed: 135_000 }
   expect royalty.recalculate(Case { ..case, costs: [rail] }).owed == 358_875
-  expect royalty.recalculate(Case { ..case, other_land: [] }) fails Problem.unknown_area("S-3", "ML 207")
+  expect royalty.recalculate(Case { ..case, other_land: [] }) fails Problem.unknown_area(
+    "S-3",
+    "ML 207",
+  )
 }

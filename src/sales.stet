@@ -113,7 +113,7 @@ pub type Working {
   claim @value.units == amounts.worth_cents(@quantity.units, @price)
   claim @royalty.units == amounts.nearest(@value.units * @percent.units, 1_000_000)
 
-pub fn Working.new(quantity: Quantity, price: Price, percent: Percent) -> Working {
+pub fn Working.new(quantity: Quantity, price: Price, percent: Percent) -> Working fails TooLarge {
   value = amounts.value_of(quantity, price)
   Working { quantity, price, percent, value, royalty: amounts.percent_of(value, percent, :half_up) }
 }
