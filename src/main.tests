@@ -52,3 +52,32 @@ test "a missing file or argument exits with 2" with scenarios {
     expect run_command("").exit_code == 2
   })
 }
+
+fn refused_at(case: Str) -> Text? {
+  _ = json.decode<Case>(case) catch e { return e.path }
+  none
+}
+
+// A default for any of these would turn an omission into a wrong figure.
+test "a field that the figure depends on can't be left out" {
+  (field, path) = each(
+    (`"company_royalty"`, "company_royalty"),
+    (`"land"`, "agreement.land"),
+    (`"deductions"`, "agreement.deductions"),
+    (`"minimum_payment"`, "agreement.minimum_payment"),
+    (`"from_price": 0`, "agreement.rates.iron ore[0].from_price"),
+    (`"percent": 3`, "agreement.rates.iron ore[2].percent"),
+    (`"sales"`, "sales"),
+    (`"month"`, "sales[0].month"),
+    (`"price"`, "sales[0].price"),
+    (`"quantity": 45000`, "sales[2].sources[1].quantity"),
+    (`"quantity": 20000`, "sales[2].reported.quantity"),
+    ("\"percent\": 2.5}\n", "sales[0].reported.percent"),
+    (`"costs"`, "costs"),
+    (`"claimed"`, "costs[0].claimed"),
+  )
+
+  // Unlike the command's reader, this one skips the renamed field.
+  without = example.utf8_lossy().replace(field, `"_` + field[1..])
+  expect refused_at(without) == path
+}

@@ -64,6 +64,11 @@ test "the figures that are printed are those that were worked out" (story: Story
   totals = result.totals
   expect sections[2][2..].sum(last_figure) == totals.gross_royalty
   expect sections[3][2..].sum(last_figure) == result.deductions.before_overall_cap
+  for at, category in result.deductions.categories {
+    expect sections[3][2 + at].words().list()[1..].map(word => figure(word))
+      == [category.claimed, category.on_land, category.allowed]
+  }
+
   expect sections[4][1..].map(last_figure) == [
     result.sales.sum(sale => sale.whole_value),
     totals.value,
