@@ -207,6 +207,9 @@ fn Bridge.correct_sale(edit self, valued: ValuedSale) {
     (some(theirs), some(ours)) => {
       isolated = Working(ours.quantity, theirs.price, theirs.percent)
       revalued = Working(ours.quantity, ours.price, theirs.percent)
+
+      // Neither half-corrected sale takes the total past its peak.
+      prove isolated.value.units <= peak_of(valued) and revalued.value == ours.value
       @rework(:land_quantity(id, theirs.quantity, ours.quantity), theirs, isolated)
       if theirs.price == valued.sale.price {
         @rework(:related_price(id, theirs.price, ours.price), isolated, revalued)
