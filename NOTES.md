@@ -20,6 +20,12 @@ before relying on a figure.
 7. **Can a company deduct a cost that served only other land?** We take it not to have, and a case
    can't say so. If one did, give that cost a `whole_mine_cost` of 0. The amount owed is then right,
    but the line says that the cost is over what the whole mine spent.
+8. **Does the agreement say how to round?** We round each sale, as the other rules below say. A
+   company that rounds only its total can be out by a cent or so for each sale, and the bridge lists
+   that against its workings. One unit at 100.0991 and 5% comes to 5.01 here, and to 5.00 that way.
+9. **Should a name that only looks like the agreement's be refused?** We match names exactly. So a
+   cost under "rail" with a capital, a stray space or an invisible character from a PDF is
+   disallowed, which raises what's owed, and its line may seem to say that "rail" isn't named.
 
 ## Rules that must always hold
 1. A sale to a related company is never valued below its benchmark.

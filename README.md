@@ -90,8 +90,8 @@ fn main() {
   in just one list, no sale id is repeated, each related sale has its benchmark, and each product
   from the land has rates. Not too large means that no sale's quantity is over about 922 trillion,
   and that the sales and the claimed costs each come to at most about 92 million billion. For that
-  limit, a sale counts at its whole value, using the company's quantity or price if that gives
-  more.
+  limit, take all that was sold, or the company's quantity if that's more, at the higher of our
+  price and the company's.
 - It refuses every incomplete case, and the reason that it gives is true of the case.
 - It always ends, and doesn't crash unless the machine runs out of memory.
 
@@ -110,16 +110,18 @@ fn main() {
   moves the royalty. The only other lines are for a top-up to the minimum.
   [src/bridge_rules.stet](src/bridge_rules.stet) says what counts as a mistake.
 - The bridge is empty just when the statement is correct and needs no top-up. A correct statement
-  with a top-up has only the two lines for that.
+  with a top-up has only the two lines for that. "Correct" means to the cent, rounded and with its
+  deductions spread as ours are (questions 2 and 8 in NOTES.md).
 
 **Where the proofs stop.** They go from a `Case` to a `Recalculation`. They show that the code follows
 our reading of the brief, and can't show that a real agreement reads the same way, or that what was
 entered is true.
 
 **Only tested:** reading the file, the printed report, the wording of reasons and refusals, the exit
-codes, the order of the cost categories, and that each line's amount has the sign that its reason
-suggests. The printed totals and the bridge's printed amounts are checked on generated cases, and a
-script adds up the printed bridge for 100,000 sales.
+codes, the order of the cost categories, that each line's amount has the sign that its reason
+suggests, and that what a line says of a cost is true of the case. The printed totals, costs and
+bridge amounts are checked on generated cases, and a script adds up the printed bridge for 100,000
+sales.
 
 In case a claim misstates a rule, the workings, the amount owed and each line of the bridge are also
 compared with a separate model. Its generated cases have several products, months, areas and rate
