@@ -1,5 +1,7 @@
 // These tests run the real main on a simulated machine.
 import server/scenarios { CommandResult, run_command }
+import ./sales { Sale }
+import ./samples { rail_case, rail_case_with }
 
 const example: [u8] = embed "../examples/red-range.json"
 const example_report: [u8] = embed "../examples/red-range.txt"
@@ -80,4 +82,87 @@ test "a field that the figure depends on can't be left out" {
   // Unlike the command's reader, this one skips the renamed field.
   without = example.utf8_lossy().replace(field, `"_` + field[1..])
   expect refused_at(without) == path
+}
+
+fn expect_refusal(case: Str, message: Str) {
+  with_case(case, () => {
+    expect run_command("case.json")
+      == CommandResult { exit_code: 1, stderr: "royalty: {message}\n" }
+  })
+}
+
+// The lines are those of the bridge, from the company's figure to what's owed.
+fn expect_bridge(case: Str, lines: [Text]) {
+  with_case(case, () => {
+    sections = run_command("case.json").stdout.split_text("\n\n").list()
+    expect sections[1].lines()[1..].map(line => Text(line.trim())) == lines
+  })
+}
+
+test "a statement with its names spelled exactly has no differences" with scenarios {
+  expect_bridge(rail_case, ["4,500.00  Company's figure", "4,500.00  Amount owed"])
+}
+
+test "a category that only looks like the agreement's is refused" with scenarios {
+  (pasted, shown) = each(
+    ("rail ", "rail "),
+    ("Rail", "Rail"),
+    ("rail\u{a0}", "rail<U+00A0>"),
+    ("ra\u{200b}il", "ra<U+200B>il"),
+  )
+
+  expect_refusal(
+    rail_case.replace(`"category": "rail"`, "\"category\": \"{pasted}\""),
+    "a cost's category \"{shown}\" looks like the agreement's \"rail\", but isn't the same",
+  )
+}
+
+test "so is a category whose stray space is in the agreement" with scenarios {
+  expect_refusal(
+    rail_case.replace(`"rail": {}`, `"rail ": {}`),
+    `a cost's category "rail" looks like the agreement's "rail ", but isn't the same`,
+  )
+}
+
+test "a stray space doesn't give a category's cap twice" with scenarios {
+  expect_refusal(
+    rail_case.replace(`"rail": {}`, `"rail": {}, "rail ": {}`),
+    `the agreement's categories "rail" and "rail " look alike`,
+  )
+}
+
+test "a sale that's pasted twice isn't counted twice" with scenarios {
+  var case = json.decode_strict<Case>(rail_case)
+  case.sales.push(Sale { ..case.sales[0], id: "s-1 " })
+  expect_refusal(json.encode(case), `the sale ids "S-1" and "s-1 " look alike`)
+}
+
+test "a stray space doesn't take a sale off the land" with scenarios {
+  case = rail_case.replace(`["B"]`, `["B", "A "]`)
+  expect_refusal(
+    case.replace(`"area": "A"`, each(`"area": "A"`, `"area": "A "`)),
+    `the area "A" in agreement.land looks like "A " in other_land`,
+  )
+}
+
+test "a misspelled category is a different name" with scenarios {
+  expect_bridge(rail_case_with([`{"category": "rails", "claimed": 10000}`], stated: 4500), [
+    "4,500.00  Company's figure",
+    "+500.00  Cost rails: 10,000.00 isn't named in the agreement",
+    "5,000.00  Amount owed",
+  ])
+}
+
+test "categories that the agreement doesn't name may look alike" with scenarios {
+  costs: List<Text> = [
+    `{"category": "rail", "claimed": 10000}`,
+    `{"category": "Fee", "claimed": 1000}`,
+    `{"category": "fee", "claimed": 1000}`,
+  ]
+  expect_bridge(rail_case_with(costs, stated: 4400), [
+    "4,400.00  Company's figure",
+    "+50.00  Cost Fee: 1,000.00 isn't named in the agreement",
+    "+50.00  Cost fee: 1,000.00 isn't named in the agreement",
+    "4,500.00  Amount owed",
+  ])
 }

@@ -56,3 +56,27 @@ pub fn case_of(sold: [Sale], claimed: [Cost] = [], company_royalty: Amount = 0) 
 pub fn with_minimum(case: Case, minimum_payment: Amount) -> Case {
   Case { ..case, agreement: Agreement { ..case.agreement, minimum_payment } }
 }
+
+// A correct statement, as JSON. The land has a quarter of the mine's sales, and 4,500.00 is owed.
+pub const rail_case = `
+  {
+    "title": "Rail", "company_royalty": 4500, "other_land": ["B"],
+    "agreement": {
+      "land": ["A"], "rates": {"ore": [{"from_price": 0, "percent": 5}]},
+      "deductions": {"rail": {}}, "minimum_payment": 0
+    },
+    "sales": [{
+      "id": "S-1", "month": "2026-07", "product": "ore", "is_related": false, "price": 100,
+      "sources": [{"area": "A", "quantity": 1000}, {"area": "B", "quantity": 3000}],
+      "reported": {"quantity": 1000, "percent": 5}
+    }],
+    "costs": [{"category": "rail", "claimed": 10000}]
+  }
+  `
+
+// The same, with these as its costs, and with this figure stated.
+pub fn rail_case_with(costs: [Text], stated: Amount) -> Text {
+  rail_case
+    .replace(`{"category": "rail", "claimed": 10000}`, costs.join(", "))
+    .replace("4500", "{stated}")
+}
