@@ -5,6 +5,7 @@ import ./amounts { Amount, TooLarge }
 import ./bridge { Difference }
 import ./bridge_rules
 import ./costs { Cost, Deductions, SalesValue }
+import ./names { look_alike }
 import ./problem { Problem }
 import ./sales { Benchmarks, Sale, ValuedSale }
 import ./totals { Totals }
@@ -45,10 +46,16 @@ spec fn Case.is_complete(self) -> Bool {
   @is_unambiguous() and @sales.all(sale => sale.can_be_valued(@agreement, @other_land, @benchmarks))
 }
 
+// Whether no name is repeated, or could be taken for one that would give a different figure.
 spec fn Case.is_unambiguous(self) -> Bool {
-  @other_land.all(area => not @agreement.land.has(area)) and every i in 0..@sales.size {
-    every j in 0..i { @sales[i].id != @sales[j].id }
-  }
+  named = @agreement.deductions.keys()
+  names.are_apart(@agreement.land, @other_land)
+    and names.are_distinct(@sales.map(sale => sale.id))
+    and names.are_distinct(named)
+    and every cost in @costs {
+      @agreement.deductions.has(cost.category)
+        or every name in named { not look_alike(name, cost.category) }
+    }
 }
 
 // Whether what the problem says is true of the case.

@@ -1,0 +1,135 @@
+import ./problem { Problem }
+import ./royalty { Case, recalculate }
+import ./sales { Sale }
+import ./stories { Kind, Story }
+import ./samples
+import ./agreement
+
+fn chars_with(property: Str) -> List<Char> {
+  bounds = unicode.property_ranges(property) else panic("Unicode has that property")
+  var chars = List<Char>()
+  for range in bounds.chunks(2) {
+    for code in range[0]..=range[1] { chars.push(Char.of(u32(code)) else never) }
+  }
+
+  chars
+}
+
+test "every space and invisible character is ignored, wherever it is" {
+  for c in chars_with(each("White_Space", "Default_Ignorable_Code_Point", "Cc", "Cf")) {
+    expect key("{c}ra{c}il{c}") == key("rail")
+  }
+}
+
+test "capitals are ignored in any alphabet" {
+  (a, b) = each(("Uluṟu", "ULUṞU"), ("Straße", "STRASSE"), ("οδός", "ΟΔΌΣ"), ("руда", "Руда"))
+  expect key(a) == key(b)
+}
+
+test "any other difference makes a different name" {
+  (a, b) = each(
+    ("rail", "rails"),
+    ("rail", "rial"),
+    ("rail", "r\u{430}il"),
+    ("S-1", "S1"),
+    ("S-1", "S\u{2013}1"),
+    ("S-1", "S-01"),
+    ("Uluru", "Ulur\u{331}u"),
+    ("Ulu\u{1e5f}u", "Ulur\u{331}u"),
+  )
+  expect key(a) != key(b)
+}
+
+// This doesn't go by `key`, so that a character which it overlooked would show up.
+table Stray       | char: Char {
+  space           | ' '
+  tab             | '\t'
+  line_break      | '\n'
+  null            | '\u{0}'
+  no_break_space  | '\u{a0}'
+  soft_hyphen     | '\u{ad}'
+  thin_space      | '\u{2009}'
+  zero_width      | '\u{200b}'
+  direction_mark  | '\u{200e}'
+  braille_blank   | '\u{2800}'
+  wide_space      | '\u{3000}'
+  hangul_filler   | '\u{3164}'
+  emoji_selector  | '\u{fe0f}'
+  byte_order_mark | '\u{feff}'
+  lost_picture    | '\u{fffc}'
+}
+
+// Each position wraps around to fit the name.
+type Slip = flip_capital(u8) | insert(u8, Stray)
+
+fn with_slips(name: Str, slips: [Slip]) -> Text {
+  var chars = name.char_list()
+  for slip in slips {
+    match slip {
+      :flip_capital(at) => {
+        edit c = chars[at % chars.size]
+        c = if c is 'a'..='z' { c.upper_ascii() } else { c.lower_ascii() }
+      }
+      :insert(at, stray) => chars.insert(at % (chars.size + 1), stray.char)
+    }
+  }
+
+  chars.map(c => "{c}").join("")
+}
+
+// This is none if the case is refused.
+fn owed(case: Case) -> Int? {
+  result = recalculate(case) catch Problem(_) { return none }
+  result.owed.units
+}
+
+test "a slip in a category is refused just when the agreement names it" (
+  story: Story,
+  kind: Kind,
+  slips: [Slip],
+) {
+  var case = story.to_case()
+  case.costs.push(samples.cost(kind.name, 100))
+  before = owed(case)
+  pasted = with_slips(kind.name, slips)
+  case.costs[case.costs.size - 1].category = pasted
+  expect owed(case) == if kind is :fines or pasted == kind.name { before } else { none }
+}
+
+test "a slip can't name a category twice" (story: Story, slips: [Slip]) {
+  var case = story.to_case()
+  name = each(case.agreement.deductions.keys())
+  pasted = with_slips(name, slips)
+  case.agreement.deductions[pasted] = agreement.Cap {}
+  expect (owed(case) is none) == (pasted != name)
+}
+
+test "a slip can't get a sale counted twice" (story: Story, slips: [Slip]) {
+  case = story.to_case()
+  for sale in case.sales {
+    again = Sale { ..sale, id: with_slips(sale.id, slips) }
+    expect owed(Case { ..case, sales: case.sales + [again] }) is none
+  }
+}
+
+test "a slip can't list our land as someone else's" (story: Story, slips: [Slip]) {
+  var case = story.to_case()
+  case.other_land.push(with_slips(each(case.agreement.land), slips))
+  expect owed(case) is none
+}
+
+test "no other likeness matters, and nor does a slip that's made every time" (
+  story: Story,
+  slips: [Slip],
+) {
+  var case = story.to_case()
+  before = owed(case)
+  case.agreement.land.push(with_slips("east", slips))
+  case.other_land.push(with_slips("far", slips))
+  case.agreement.rates[with_slips("ore", slips)] = case.agreement.rates.get("ore") else never
+  case.agreement.deductions =
+    Map.of_pairs(case.agreement.deductions.map((name, cap) => (with_slips(name, slips), cap)))
+  for edit cost in case.costs { cost.category = with_slips(cost.category, slips) }
+  for edit sale in case.sales { sale.id = with_slips(sale.id, slips) }
+  expect before is not none and owed(case) == before
+}
