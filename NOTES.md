@@ -23,9 +23,9 @@ before relying on a figure.
 8. **Does the agreement say how to round?** We round each sale, as the other rules below say. A
    company that rounds only its total can be out by a cent or so for each sale, and the bridge lists
    that against its workings. One unit at 100.0991 and 5% comes to 5.01 here, and to 5.00 that way.
-9. **Should a name that only looks like the agreement's be refused?** We match names exactly. So a
-   cost under "rail" with a capital, a stray space or an invisible character from a PDF is
-   disallowed, which raises what's owed, and its line may seem to say that "rail" isn't named.
+9. **Should an accented letter look like itself when it's typed another way?** The "ṟ" of "Uluṟu" can
+   be one character, or an "r" and then a mark, and a PDF may hold either. That isn't a capital, a
+   space or an invisible character, so we take them for different names, though they print the same.
 
 ## Rules that must always hold
 1. A sale to a related company is never valued below its benchmark.
@@ -37,6 +37,8 @@ before relying on a figure.
 7. The land bears only its share of a whole mine's cost, and the company gets every deduction that
    it's due.
 8. Each mistake has its own line in the bridge. A correct statement has none, but see question 6.
+9. A capital, a space or an invisible character never gets a named cost disallowed, a sale counted
+   twice, or our land taken for someone else's.
 
 ## Other rules
 - A sale's value is rounded up to the cent, so that rounding can't take it below its benchmark. A
@@ -55,8 +57,11 @@ before relying on a figure.
   the land's sales.
 - Any part of a claim that's above the whole mine's cost has its own line, before other land's
   share. Other land has no share of a cost unless it sold something.
-- Names have to match exactly, including capitals. A cost category that doesn't match is disallowed,
-  and shows in the bridge.
+- Capitals follow Unicode's default rules. So "Straße" looks like "STRASSE", and "ﬁ" like "fi", but
+  the Turkish "İ" and "ı" don't look like "i" or "I".
+- The invisible characters are Unicode's control, format and default-ignorable ones, the empty
+  Braille cell (U+2800), and the mark that's left where a picture was (U+FFFC).
+- A case with both an exact repeat and names that look alike is refused for the repeat.
 - A case is refused if it has an unknown or repeated field, an area that's in neither list or in
   both, a repeated sale id, a missing benchmark, a product from the land that has no rates, or a
   value or total above about 92 million billion (or 922 trillion, for a sale's quantity). That

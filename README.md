@@ -51,6 +51,18 @@ A case is one JSON file, for one statement. Start from [the example](examples/re
 
 Money has up to 2 decimal places, and prices, quantities and percents have up to 4.
 
+Names have to match exactly. Two names *look alike* if they're the same once capitals, white space
+and invisible characters are ignored. Rather than guess what was meant, we refuse a case in which:
+- a cost's category isn't in the agreement exactly, but looks like one that is;
+- two of the agreement's categories look alike;
+- two sale ids look alike; or
+- an area of the land looks like an area of other land.
+
+The message gives both names, with a code such as `<U+00A0>` for each invisible character or unusual
+space. A misspelling, or a similar letter from another alphabet, is still a different name, and so is
+an accented letter that's typed another way. So a cost under "rails" is disallowed if the agreement
+says "rail".
+
 ## How it's worked out
 1. Only the part of each sale that came from the agreement's land is counted.
 2. That's valued at the invoiced price, or at the benchmark if that's higher and the buyer is related.
@@ -87,12 +99,13 @@ fn main() {
 ## What's proved, and what's tested
 **Proved,** for every case that `recalculate` is given:
 - It gives a figure for any case that's complete and not too large. Complete means that each area is
-  in just one list, no sale id is repeated, each related sale has its benchmark, and each product
-  from the land has rates. Not too large means that no sale's quantity is over about 922 trillion,
-  and that the sales and the claimed costs each come to at most about 92 million billion. For that
-  limit, take all that was sold, or the company's quantity if that's more, at the higher of our
-  price and the company's.
-- It refuses every incomplete case, and the reason that it gives is true of the case.
+  in just one list, no sale id is repeated, no names look alike in the four ways above, each related
+  sale has its benchmark, and each product from the land has rates. Not too large means that no
+  sale's quantity is over about 922 trillion, and that the sales and the claimed costs each come to
+  at most about 92 million billion. For that limit, take all that was sold, or the company's
+  quantity if that's more, at the higher of our price and the company's.
+- It refuses every incomplete case, and the reason that it gives is true of the case. Which
+  characters are ignored when two names are compared is only tested.
 - It always ends, and doesn't crash unless the machine runs out of memory.
 
 **Proved,** whenever it gives a figure:

@@ -4,6 +4,8 @@ import unicode
 // Whether the names are the same once capitals, white space and invisible characters are ignored.
 pub spec fn look_alike(a: Str, b: Str) -> Bool { key(a) == key(b) }
 
+pub spec fn only_look_alike(a: Str, b: Str) -> Bool { a != b and look_alike(a, b) }
+
 pub spec fn are_distinct(names: [Text]) -> Bool {
   every i in 0..names.size {
     every j in 0..i { not look_alike(names[j], names[i]) }
@@ -17,8 +19,67 @@ pub spec fn are_apart(these: [Text], those: [Text]) -> Bool {
   }
 }
 
+// Finds two names that look alike, and returns them in the list's order.
+pub fn alike_within(names: [Text]) -> (Text, Text)? {
+  claim (result is none) == are_distinct(names)
+  claim if result is some((first, second)) { look_alike(first, second) }
+  claim if result is some((first, second)) {
+    any i in 0..names.size {
+      any j in 0..i { names[j] == first and names[i] == second }
+    }
+  }
+
+  var positions = Map<Text, Int>()
+  for at, name in names {
+    invariant every seen, i in positions { 0 <= i < at and key(names[i]) == seen }
+    invariant every i in 0..at { positions.has(key(names[i])) }
+
+    first = positions.get_or_insert(key(name), at)
+    if first != at { return (names[first], name) }
+  }
+
+  none
+}
+
+// Finds a name from each list, such that the two look alike.
+pub fn alike_between(these: [Text], those: [Text]) -> (Text, Text)? {
+  claim (result is none) == are_apart(these, those)
+  claim if result is some((this, that)) {
+    these.has(this) and those.has(that) and look_alike(this, that)
+  }
+
+  var by_key = Map<Text, Text>()
+  for at, this in these {
+    invariant every seen, name in by_key { these.has(name) and key(name) == seen }
+    invariant every i in 0..at { by_key.has(key(these[i])) }
+
+    by_key[key(this)] = this
+  }
+
+  for that in those {
+    if by_key.get(key(that)) is some(this) { return (this, that) }
+  }
+
+  none
+}
+
+// Puts a name in quotes, with a code such as <U+00A0> for each invisible character or unusual
+// space.
+pub fn quoted(name: Str) -> Text {
+  var shown = ""
+  for c in name.chars {
+    if c != ' ' and is_blank(c) {
+      shown.add("<U+{Int(c).hex(4).upper_ascii()}>")
+    } else {
+      shown.push_char(c)
+    }
+  }
+
+  "\"{shown}\""
+}
+
 // `unicode.name_key` won't do, since it keeps inner spaces and invisible characters.
-pub fn key(name: Str) -> Text {
+fn key(name: Str) -> Text {
   claim never panics
   claim terminates
 

@@ -21,6 +21,27 @@ test "every space and invisible character is ignored, wherever it is" {
   }
 }
 
+test "a message shows each of those by its code, apart from a plain space" {
+  for c in chars_with(each("White_Space", "Default_Ignorable_Code_Point", "Cc", "Cf")) {
+    if c != ' ' {
+      expect quoted("{c}").starts_with("\"<U+") and quoted("{c}").bytes.is_ascii()
+    }
+  }
+
+  expect quoted(" Uluṟu\t1\u{2800}\u{e0001} ") == `" Uluṟu<U+0009>1<U+2800><U+E0001> "`
+}
+
+test "each refusal shows the odd characters in both names" {
+  (a, b) = ("x\u{a0}", "x\u{200b}")
+  problem = each(
+    Problem.areas_look_alike(a, b),
+    Problem.sales_look_alike(a, b),
+    Problem.categories_look_alike(a, b),
+    Problem.category_looks_named(a, b),
+  )
+  expect "{problem}".contains(`"x<U+00A0>"`) and "{problem}".contains(`"x<U+200B>"`)
+}
+
 test "capitals are ignored in any alphabet" {
   (a, b) = each(("Uluṟu", "ULUṞU"), ("Straße", "STRASSE"), ("οδός", "ΟΔΌΣ"), ("руда", "Руда"))
   expect key(a) == key(b)

@@ -1,4 +1,5 @@
 import time { YearMonth }
+import ./names { quoted }
 
 // Why a case was refused. In each of these, a guess could give a wrong figure unnoticed.
 pub type Problem =
@@ -7,6 +8,11 @@ pub type Problem =
   | no_rates(sale: Text, product: Text)
   | area_listed_twice(area: Text)
   | sale_listed_twice(sale: Text)
+  // In these four, the names differ only in capitals, white space or invisible characters.
+  | areas_look_alike(land: Text, other_land: Text)
+  | sales_look_alike(first: Text, second: Text)
+  | categories_look_alike(first: Text, second: Text)
+  | category_looks_named(category: Text, named: Text)
 
 pub Problem is Shown {
   fn text(self) -> Text {
@@ -19,6 +25,15 @@ pub Problem is Shown {
         "sale {sale} comes from the land, and the agreement has no rates for \"{product}\""
       :area_listed_twice(area) => "\"{area}\" is in both agreement.land and other_land"
       :sale_listed_twice(sale) => "sale {sale} is listed twice"
+      :areas_look_alike(land, other_land) =>
+        "the area {quoted(land)} in agreement.land looks like {quoted(other_land)} in other_land"
+      :sales_look_alike(first, second) =>
+        "the sale ids {quoted(first)} and {quoted(second)} look alike"
+      :categories_look_alike(first, second) =>
+        "the agreement's categories {quoted(first)} and {quoted(second)} look alike"
+      :category_looks_named(category, named) =>
+        "a cost's category {quoted(category)} looks like the agreement's {quoted(named)}, "
+          + "but isn't the same"
     }
   }
 }

@@ -5,7 +5,7 @@ import ./amounts { Amount, TooLarge }
 import ./bridge { Difference }
 import ./bridge_rules
 import ./costs { Cost, Deductions, SalesValue }
-import ./names { look_alike }
+import ./names { look_alike, only_look_alike }
 import ./problem { Problem }
 import ./sales { Benchmarks, Sale, ValuedSale }
 import ./totals { Totals }
@@ -46,6 +46,12 @@ spec fn Case.is_complete(self) -> Bool {
   @is_unambiguous() and @sales.all(sale => sale.can_be_valued(@agreement, @other_land, @benchmarks))
 }
 
+spec fn Case.has_no_repeats(self) -> Bool {
+  @other_land.all(area => not @agreement.land.has(area)) and every i in 0..@sales.size {
+    every j in 0..i { @sales[i].id != @sales[j].id }
+  }
+}
+
 // Whether no name is repeated, or could be taken for one that would give a different figure.
 spec fn Case.is_unambiguous(self) -> Bool {
   named = @agreement.deductions.keys()
@@ -65,6 +71,18 @@ spec fn Case.has(self, problem: Problem) -> Bool {
     :sale_listed_twice(id) => any i in 0..@sales.size {
       any j in 0..i { @sales[i].id == id and @sales[j].id == id }
     }
+    :areas_look_alike(land, other) =>
+      @agreement.land.has(land) and @other_land.has(other) and only_look_alike(land, other)
+    :sales_look_alike(first, second) => @sales.any(sale => sale.id == first)
+      and @sales.any(sale => sale.id == second)
+      and only_look_alike(first, second)
+    :categories_look_alike(first, second) => @agreement.deductions.has(first)
+      and @agreement.deductions.has(second)
+      and only_look_alike(first, second)
+    :category_looks_named(category, named) => @costs.any(cost => cost.category == category)
+      and not @agreement.deductions.has(category)
+      and @agreement.deductions.has(named)
+      and only_look_alike(category, named)
     else => @sales.any(sale => sale.has(problem, @agreement, @other_land, @benchmarks))
   }
 }
@@ -174,6 +192,32 @@ pub fn recalculate(case: Case) -> Recalculation fails Problem | TooLarge {
 
 fn refuse_ambiguity(case: Case) {
   claim succeeds == case.is_unambiguous()
+  claim if fails problem { case.has(problem) }
+
+  // An exact repeat looks alike too, so it has to be found first to get its own message.
+  refuse_repeats(case)
+  if names.alike_between(case.agreement.land, case.other_land) is some((land, other)) {
+    fail Problem.areas_look_alike(land, other)
+  }
+
+  if names.alike_within(case.sales.map(sale => sale.id)) is some((first, second)) {
+    fail Problem.sales_look_alike(first, second)
+  }
+
+  named = case.agreement.deductions.keys()
+  if names.alike_within(named) is some((first, second)) {
+    fail Problem.categories_look_alike(first, second)
+  }
+
+  unnamed =
+    case.costs.map(cost => cost.category).filter(name => not case.agreement.deductions.has(name))
+  if names.alike_between(named, unnamed) is some((name, category)) {
+    fail Problem.category_looks_named(category, name)
+  }
+}
+
+fn refuse_repeats(case: Case) {
+  claim succeeds == case.has_no_repeats()
   claim if fails problem { case.has(problem) }
 
   for area in case.other_land {

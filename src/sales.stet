@@ -88,7 +88,7 @@ pub spec fn Sale.has(
       and @benchmark(benchmarks) is none
     :no_rates(id, product) =>
       id == @id and product == @product and @draws_on(terms.land) and not terms.rates.has(product)
-    :area_listed_twice(_) | :sale_listed_twice(_) => false
+    else => false
   }
 }
 

@@ -40,3 +40,10 @@ awk -v count="${SALES:-100000}" '
 code=0
 "$PROGRAM" case.json > /dev/full 2> error || code=$?
 [ "$code" = 3 ] || { echo "a lost report exited with $code: $(cat error)"; exit 1; }
+
+# The last sale's id looks like the first one's.
+sed "s/\"S${SALES:-100000}\"/\"s 1\"/" case.json > pasted.json
+code=0
+"$PROGRAM" pasted.json > report 2> error || code=$?
+[ "$code" = 1 ] && [ ! -s report ] && grep -qF '"S1" and "s 1" look alike' error ||
+  { echo "ids that look alike exited with $code: $(cat error)"; exit 1; }
