@@ -166,3 +166,51 @@ test "categories that the agreement doesn't name may look alike" with scenarios 
     "4,500.00  Amount owed",
   ])
 }
+
+const spur = `{"category": "rail", "claimed": 6000, "other_land_only": true}`
+
+test "a cost that served only other land is said to belong to it" with scenarios {
+  case = rail_case_with([`{"category": "rail", "claimed": 10000}`, spur], stated: 4200)
+  nothing_from_b = case.replace(`, {"area": "B", "quantity": 3000}`, "")
+  b_not_listed = nothing_from_b.replace(`["B"]`, "[]")
+  expect_bridge(each(case, nothing_from_b, b_not_listed), [
+    "4,200.00  Company's figure",
+    "+300.00  Cost rail: 6,000.00 belongs to other land",
+    "4,500.00  Amount owed",
+  ])
+}
+
+test "such a cost is claimed, but isn't in the land's share" with scenarios {
+  with_case(rail_case_with([`{"category": "rail", "claimed": 10000}`, spur], stated: 4200), () => {
+    expect run_command("case.json").stdout
+      .contains("rail      16,000.00     10,000.00  10,000.00\n")
+  })
+}
+
+test "it joins its category's line for other land, and uses none of the cap" with scenarios {
+  costs: List<Text> = [
+    spur,
+    `{"category": "rail", "claimed": 20000, "whole_mine_cost": 16000}`,
+    `{"category": "rail", "claimed": 5000}`,
+    `{"category": "camp", "claimed": 2000, "other_land_only": true}`,
+  ]
+  case = rail_case_with(costs, stated: 3350).replace(`"rail": {}`, `"rail": {"max_amount": 8000}`)
+  expect_bridge(case, [
+    "3,350.00  Company's figure",
+    "+200.00  Cost rail: 4,000.00 is over what the whole mine spent",
+    "+900.00  Cost rail: 18,000.00 belongs to other land",
+    "+50.00  Cost rail: 1,000.00 is over its cap",
+    "+100.00  Cost camp: 2,000.00 isn't named in the agreement",
+    "4,600.00  Amount owed",
+  ])
+}
+
+test "a cost can't have served both the whole mine and only other land" with scenarios {
+  case = rail_case.replace("10000", `10000, "whole_mine_cost": 40000, "other_land_only": true`)
+  expect_refusal(case, `a cost of "rail" is other_land_only, so it can't have a whole_mine_cost`)
+}
+
+test "a whole mine's cost may say that it isn't only other land's" with scenarios {
+  case = rail_case.replace("10000", `10000, "whole_mine_cost": 40000, "other_land_only": false`)
+  expect_bridge(case, ["4,500.00  Company's figure", "4,500.00  Amount owed"])
+}
