@@ -9,6 +9,8 @@ pub data Cost is Json {
   claimed: Amount,
   // If the cost served the whole mine, this is all of it, and the land bears only its share.
   whole_mine_cost: Amount? = none,
+  // If the cost served only other land, the land bears none of it.
+  other_land_only: Bool = false,
 }
 
 // The value of sales, after those to related companies have been revalued.
@@ -86,12 +88,13 @@ spec fn Cost.spent_cents(self) -> Int {
 }
 
 // What the land bears of a cost: the claim, or its share of a whole mine's cost if that's less.
-// Other land has no share unless it sold something.
+// Other land has no share of that unless it sold something, but always bears a cost of its own.
 pub spec fn Cost.land_cents(self, land: Amount, mine: Int) -> Int {
   opaque
 
   claim 0 <= result <= @spent_cents()
 
+  if @other_land_only { return 0 }
   whole = @whole_mine_cost else return @claimed.units
   if mine <= land.units { return @spent_cents() }
   min(@claimed.units, amounts.nearest(whole.units * land.units, mine))

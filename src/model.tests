@@ -2,10 +2,12 @@
 // could lower what it owes.
 import ./amounts { Amount, Money, Percent, Percentage, PerUnit, Price, Quantity, TooLarge, Units }
 import ./bridge { Difference, Reason }
+import ./costs { Cost }
 import ./royalty { Case, recalculate }
 import ./sales { Reported, Sale, Source }
 import ./samples { case_of, cost, sale }
 import ./stories { Bill, Cents, Deal, Kind, Limit, Quote, Story, money }
+import ./problem { Problem }
 
 fn Story.owed(self) -> Amount { recalculate(@to_case()).owed }
 
@@ -59,14 +61,19 @@ fn Story.bills_for(self, category: Str) -> List<Bill> {
 fn claimed_in(bills: [Bill]) -> Int { bills.sum(bill => Int(bill.claimed)) }
 
 fn unspent_in(bills: [Bill]) -> Int {
-  bills.sum(bill => if bill.whole_mine is some(whole) { max(bill.claimed - whole, 0) } else { 0 })
+  bills.sum(bill => if bill.served is :whole_mine(whole) {
+    max(bill.claimed - whole, 0)
+  } else {
+    0
+  })
 }
 
 fn Story.on_land(self, kind: Kind) -> Int {
   land = @land_value()
   mine = @mine_value()
   @bills.filter(bill => bill.kind == kind).sum(bill => {
-    whole = bill.whole_mine else return Int(bill.claimed)
+    if bill.served is :other_land { return 0 }
+    :whole_mine(whole) = bill.served else return Int(bill.claimed)
     min(bill.claimed, if mine == 0 { Int(whole) } else { nearest(whole * land, mine) })
   })
 }
@@ -246,8 +253,37 @@ test "a correct statement has no differences, and a cent more or less is one" (s
 
 test "an unnamed cost changes nothing" (story: Story, claimed: Cents) {
   before = Story { ..story, minimum: 0 }
-  fines = Bill { kind: :fines, claimed, whole_mine: none }
+  fines = Bill { kind: :fines, claimed, served: :land }
   expect Story { ..before, bills: [fines] + before.bills }.owed() == before.owed()
+}
+
+test "a cost of only other land never changes what's owed" (
+  story: Story,
+  kind: Kind,
+  claimed: Cents,
+) {
+  with_them = Story {
+    ..story,
+    minimum: 0,
+    bills: [Bill { kind, claimed, served: :other_land }] + story.bills,
+  }
+
+  without = Story { ..with_them, bills: story.bills.filter(bill => bill.served is not :other_land) }
+  expect with_them.owed() == without.owed()
+}
+
+test "a cost of only other land is refused if it has a whole mine's cost" (story: Story) {
+  case = story.to_case()
+  for at, each in case.costs {
+    var both = copy case
+    both.costs[at] = Cost {
+      ..each,
+      whole_mine_cost: each.whole_mine_cost else 0,
+      other_land_only: true,
+    }
+
+    expect recalculate(both) fails Problem(_)
+  }
 }
 
 test "neither the company's workings nor the order of entry affect what's owed" (story: Story) {
@@ -286,25 +322,34 @@ test "each difference moves the royalty the way that its reason says" (story: St
   }
 }
 
-// The most that other land can be said to bear of these bills, going by what it sold.
+fn only_other_lands(bills: [Bill]) -> Int {
+  claimed_in(bills.filter(bill => bill.served is :other_land))
+}
+
+// The most that other land can be said to bear of the whole mine's bills, going by what it sold.
 fn Story.most_off_land(self, bills: [Bill]) -> Int {
   mine = @mine_value()
   elsewhere = mine - @land_value()
   if elsewhere == 0 { return 0 }
-  bills.sum(bill => (Int(bill.whole_mine else 0) * elsewhere).ceil_div(mine))
+  bills.sum(bill => {
+    if bill.served is :whole_mine(whole) { (whole * elsewhere).ceil_div(mine) } else { 0 }
+  })
 }
 
 // The model and the claims could both give a line the wrong name, so this goes by the line's words.
 test "what the bridge says of a cost is true" (story: Story) {
-  claimed = claimed_in(story.bills)
+  claimed = claimed_in(story.bills) - only_other_lands(story.bills)
   for line in recalculate(story.to_case()).differences {
     expect match line.reason {
       :not_named(name, cost) => name == "fines" and cost.units == claimed_in(story.bills_for(name))
       :over_whole_cost(name, cost) => cost.units == unspent_in(story.bills_for(name))
-      :other_lands_share(name, cost) => cost.units <= story.most_off_land(story.bills_for(name))
+      :other_lands_share(name, cost) => {
+        own = story.bills_for(name)
+        0 <= cost.units - only_other_lands(own) <= story.most_off_land(own)
+      }
       :over_cap(name, cost) => {
         kind = Kind.from_name(name) else panic("every category is a kind")
-        own = claimed_in(story.bills_for(name))
+        own = claimed_in(story.bills_for(name)) - only_other_lands(story.bills_for(name))
         cost.units <= own - story.capped(own, story.limits[Int(kind)])
       }
       :over_overall_cap(cost) => cost.units <= claimed - story.capped(claimed, story.overall_limit)
@@ -316,7 +361,7 @@ test "what the bridge says of a cost is true" (story: Story) {
 
 test "figures of any size are either worked out or refused" (
   deals: [(Quantity, Quantity, Price, Reported?)],
-  bills: [(Kind, Amount, Amount?)],
+  bills: [(Kind, Amount, Amount?, Bool)],
   stated: Amount,
 ) {
   sold = deals.map(((ours, theirs, price, reported)) => Sale {
@@ -325,7 +370,11 @@ test "figures of any size are either worked out or refused" (
     reported,
   })
 
-  claimed = bills.map(((kind, amount, whole)) => cost(kind.name, amount, whole))
+  claimed = bills.map(((kind, amount, whole, is_others)) => Cost {
+    ..cost(kind.name, amount, whole),
+    other_land_only: is_others and whole is none,
+  })
+
   result = recalculate(case_of(sold, claimed, stated)) catch TooLarge {} { return }
   expect stated + result.differences.sum(line => line.amount) == result.owed
 }

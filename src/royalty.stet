@@ -41,9 +41,11 @@ spec fn Recalculation.confirms(self, case: Case) -> Bool {
 
 spec fn Recalculation.is_topped_up(self) -> Bool { @owed > @totals.royalty() }
 
-// Whether nothing in the case is missing or ambiguous.
+// Whether nothing in the case is missing, ambiguous or contradictory.
 spec fn Case.is_complete(self) -> Bool {
-  @is_unambiguous() and @sales.all(sale => sale.can_be_valued(@agreement, @other_land, @benchmarks))
+  @is_unambiguous()
+    and @costs.all(cost => not cost.other_land_only or cost.whole_mine_cost is none)
+    and @sales.all(sale => sale.can_be_valued(@agreement, @other_land, @benchmarks))
 }
 
 spec fn Case.has_no_repeats(self) -> Bool {

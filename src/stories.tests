@@ -3,6 +3,7 @@
 import time { YearMonth }
 import ./agreement { Agreement, Cap, Scale, Step }
 import ./amounts { Amount, Money, Percentage, PerUnit, Price, Units }
+import ./costs { Cost }
 import ./royalty { Case }
 import ./sales { Reported, Sale, Source }
 import ./samples { case_of, cost }
@@ -56,7 +57,8 @@ pub data Deal {
   valued_at: Quote?,
 }
 
-pub data Bill { kind: Kind, claimed: Cents, whole_mine: Cents? }
+pub type Served = land | whole_mine(Cents) | other_land
+pub data Bill { kind: Kind, claimed: Cents, served: Served }
 
 pub data Story {
   // By product.
@@ -123,11 +125,17 @@ fn Deal.to_sale(self) -> Sale {
   }
 }
 
-pub fn Story.to_case(self) -> Case {
-  bills = @bills.map(bill => {
-    cost(bill.kind.name, money(bill.claimed), bill.whole_mine.map(cents => money(cents)))
-  })
+fn Bill.to_cost(self) -> Cost {
+  plain = cost(@kind.name, money(@claimed))
+  match @served {
+    :land => plain
+    :whole_mine(cents) => Cost { ..plain, whole_mine_cost: money(cents) }
+    :other_land => Cost { ..plain, other_land_only: true }
+  }
+}
 
+pub fn Story.to_case(self) -> Case {
+  bills = @bills.map(bill => bill.to_cost())
   Case {
     ..case_of(@deals.map(deal => deal.to_sale()), bills, money(@stated)),
     agreement: Agreement {
