@@ -17,9 +17,6 @@ before relying on a figure.
    of the sale or the cost that it corrects.
 6. **Should a correct top-up to the minimum be listed?** We list it, as two lines that cancel: the
    company's top-up and ours.
-7. **Can a company deduct a cost that served only other land?** We take it not to have, and a case
-   can't say so. If one did, give that cost a `whole_mine_cost` of 0. The amount owed is then right,
-   but the line says that the cost is over what the whole mine spent.
 8. **Does the agreement say how to round?** We round each sale, as the other rules below say. A
    company that rounds only its total can be out by a cent or so for each sale, and the bridge lists
    that against its workings. One unit at 100.0991 and 5% comes to 5.01 here, and to 5.00 that way.
@@ -39,6 +36,8 @@ before relying on a figure.
 8. Each mistake has its own line in the bridge. A correct statement has none, but see question 6.
 9. A capital, a space or an invisible character never gets a named cost disallowed, a sale counted
    twice, or our land taken for someone else's.
+10. A cost that served only other land never changes what we're owed.
+11. What a line of the bridge says is true of the case.
 
 ## Other rules
 - A sale's value is rounded up to the cent, so that rounding can't take it below its benchmark. A
@@ -56,7 +55,7 @@ before relying on a figure.
 - The company is never allowed more of a cost than it claimed, and deductions stop at the value of
   the land's sales.
 - Any part of a claim that's above the whole mine's cost has its own line, before other land's
-  share. Other land has no share of a cost unless it sold something.
+  share. Other land has no share of a whole mine's cost unless it sold something.
 - Capitals follow Unicode's default rules. So "Straße" looks like "STRASSE", and "ﬁ" like "fi", but
   the Turkish "İ" and "ı" don't look like "i" or "I".
 - The invisible characters are Unicode's control, format and default-ignorable ones, the empty

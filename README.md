@@ -47,7 +47,8 @@ A case is one JSON file, for one statement. Start from [the example](examples/re
 | `sales[].reported` | The `quantity` that the company counted as the land's, and the `percent` that it applied. Leave this out if the statement left the sale out. |
 | `sales[].reported.price` | The price at which the company valued the sale, if that wasn't the invoiced one. It may have used the benchmark itself, for instance. |
 | `costs` | What the company deducted, each with a `category` and the amount `claimed`. |
-| `costs[].whole_mine_cost` | For a cost that served the whole mine, its full amount. Without this, the cost is taken to be the land's alone. |
+| `costs[].whole_mine_cost` | For a cost that served the whole mine, its full amount. |
+| `costs[].other_land_only` | `true` for a cost that served only other land, which then can't have a `whole_mine_cost`. A cost with neither is taken to be the land's alone. |
 
 Money has up to 2 decimal places, and prices, quantities and percents have up to 4.
 
@@ -67,14 +68,16 @@ says "rail".
 1. Only the part of each sale that came from the agreement's land is counted.
 2. That's valued at the invoiced price, or at the benchmark if that's higher and the buyer is related.
 3. The same price picks the sale's rate.
-4. A cost is deducted only if its category is named, and only for the land's share. Each category's
-   cap applies, and then the overall cap.
+4. A cost is deducted only if its category is named, and only for the land's share, which is nothing
+   if it served only other land. Each category's cap applies to that share, and then the overall cap.
 5. Deductions take the same fraction off the royalty as they take off the value of the land's sales.
 6. What's owed is that royalty or the minimum payment, whichever is more.
 
 The bridge redoes the company's own workings, and then corrects them one at a time: each sale's
 quantity, price and rate, then the costs, and then the minimum. Corrections affect each other, so a
 line's amount is what it adds after those above it. Another order would give the same total.
+A named category has one line for all that belongs to other land. That includes each cost that served
+only other land, even if no other land is listed or it sold nothing.
 
 ## As a library
 Add this folder to your project with `stet add DIR council/royalty`, and call `recalculate`. It reads
@@ -100,10 +103,11 @@ fn main() {
 **Proved,** for every case that `recalculate` is given:
 - It gives a figure for any case that's complete and not too large. Complete means that each area is
   in just one list, no sale id is repeated, no names look alike in the four ways above, each related
-  sale has its benchmark, and each product from the land has rates. Not too large means that no
-  sale's quantity is over about 922 trillion, and that the sales and the claimed costs each come to
-  at most about 92 million billion. For that limit, take all that was sold, or the company's
-  quantity if that's more, at the higher of our price and the company's.
+  sale has its benchmark, each product from the land has rates, and no cost of only other land has a
+  `whole_mine_cost`. Not too large means that no sale's quantity is over about 922 trillion, and that
+  the sales and the claimed costs each come to at most about 92 million billion. For that limit, take
+  all that was sold, or the company's quantity if that's more, at the higher of our price and the
+  company's.
 - It refuses every incomplete case, and the reason that it gives is true of the case. Which
   characters are ignored when two names are compared is only tested.
 - It always ends, and doesn't crash unless the machine runs out of memory.
@@ -114,8 +118,8 @@ fn main() {
 - Each sale is paid on for exactly the quantity from the agreement's land, at the price in step 2 and
   its product's rate for that price. A higher price never gets a lower rate.
 - The deductions are exactly those of step 4, up to the value of the land's sales. So the company
-  gets all that it's due, but nothing that isn't named, nothing over a cap, and no more of a whole
-  mine's cost than the land's share, to the nearest cent.
+  gets all that it's due, but nothing that isn't named, nothing over a cap, nothing that served
+  only other land, and no more of a whole mine's cost than the land's share, to the nearest cent.
 - What's owed is the sales' royalty less those deductions, as in step 5, or else the minimum payment
   if that's more. Each rounding is the one that NOTES.md gives.
 - The listed differences add up exactly to the gap between the two figures.

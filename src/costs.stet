@@ -293,6 +293,7 @@ fn Cost.spent(self) -> Amount { min(@claimed, @whole_mine_cost else @claimed) }
 fn Cost.land_share(self, value: SalesValue) -> Amount {
   claim result.units == @land_cents(value.land, value.mine.units)
 
+  if @other_land_only { return 0 }
   whole = @whole_mine_cost else return @claimed
   if value.land == value.mine { return @spent() }  // This includes a mine that sold nothing.
   min(@claimed, amounts.share_of(whole, value.land, value.mine))

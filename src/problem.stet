@@ -8,6 +8,7 @@ pub type Problem =
   | no_rates(sale: Text, product: Text)
   | area_listed_twice(area: Text)
   | sale_listed_twice(sale: Text)
+  | whole_mine_and_other_land(category: Text)
   // In these four, the names differ only in capitals, white space or invisible characters.
   | areas_look_alike(land: Text, other_land: Text)
   | sales_look_alike(first: Text, second: Text)
@@ -25,6 +26,8 @@ pub Problem is Shown {
         "sale {sale} comes from the land, and the agreement has no rates for \"{product}\""
       :area_listed_twice(area) => "\"{area}\" is in both agreement.land and other_land"
       :sale_listed_twice(sale) => "sale {sale} is listed twice"
+      :whole_mine_and_other_land(category) =>
+        "a cost of {quoted(category)} is other_land_only, so it can't have a whole_mine_cost"
       :areas_look_alike(land, other_land) =>
         "the area {quoted(land)} in agreement.land looks like {quoted(other_land)} in other_land"
       :sales_look_alike(first, second) =>

@@ -44,8 +44,12 @@ spec fn Recalculation.is_topped_up(self) -> Bool { @owed > @totals.royalty() }
 // Whether nothing in the case is missing, ambiguous or contradictory.
 spec fn Case.is_complete(self) -> Bool {
   @is_unambiguous()
-    and @costs.all(cost => not cost.other_land_only or cost.whole_mine_cost is none)
+    and @has_consistent_costs()
     and @sales.all(sale => sale.can_be_valued(@agreement, @other_land, @benchmarks))
+}
+
+spec fn Case.has_consistent_costs(self) -> Bool {
+  @costs.all(cost => not cost.other_land_only or cost.whole_mine_cost is none)
 }
 
 spec fn Case.has_no_repeats(self) -> Bool {
@@ -72,6 +76,9 @@ spec fn Case.has(self, problem: Problem) -> Bool {
     :area_listed_twice(area) => @agreement.land.has(area) and @other_land.has(area)
     :sale_listed_twice(id) => any i in 0..@sales.size {
       any j in 0..i { @sales[i].id == id and @sales[j].id == id }
+    }
+    :whole_mine_and_other_land(category) => any cost in @costs {
+      cost.category == category and cost.other_land_only and cost.whole_mine_cost is not none
     }
     :areas_look_alike(land, other) =>
       @agreement.land.has(land) and @other_land.has(other) and only_look_alike(land, other)
@@ -169,6 +176,7 @@ pub fn recalculate(case: Case) -> Recalculation fails Problem | TooLarge {
   }
 
   refuse_ambiguity(case)
+  refuse_inconsistent_costs(case)
   valued = value_sales(case)
   proof are_within_peak(valued, case)
   value = SalesValue {
@@ -233,6 +241,17 @@ fn refuse_repeats(case: Case) {
     }
 
     if not ids.add(sale.id) { fail Problem.sale_listed_twice(sale.id) }
+  }
+}
+
+fn refuse_inconsistent_costs(case: Case) {
+  claim succeeds == case.has_consistent_costs()
+  claim if fails problem { case.has(problem) }
+
+  for cost in case.costs {
+    if cost.other_land_only and cost.whole_mine_cost is not none {
+      fail Problem.whole_mine_and_other_land(cost.category)
+    }
   }
 }
 
