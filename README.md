@@ -120,6 +120,8 @@ fn main() {
 - The deductions are exactly those of step 4, up to the value of the land's sales. So the company
   gets all that it's due, but nothing that isn't named, nothing over a cap, nothing that served
   only other land, and no more of a whole mine's cost than the land's share, to the nearest cent.
+- Adding or removing costs that served only other land never changes what's owed, so long as both
+  cases are complete and not too large.
 - What's owed is the sales' royalty less those deductions, as in step 5, or else the minimum payment
   if that's more. Each rounding is the one that NOTES.md gives.
 - The listed differences add up exactly to the gap between the two figures.

@@ -93,6 +93,7 @@ pub spec fn Cost.land_cents(self, land: Amount, mine: Int) -> Int {
   opaque
 
   claim 0 <= result <= @spent_cents()
+  claim if @other_land_only { result == 0 }
 
   if @other_land_only { return 0 }
   whole = @whole_mine_cost else return @claimed.units
@@ -183,6 +184,80 @@ pub fn allow(costs: [Cost], terms: Agreement, value: SalesValue) -> Deductions {
     before_overall_cap,
     after_overall_cap,
     allowed: min(after_overall_cap, value.land),
+  }
+}
+
+pub spec fn without_other_lands(costs: [Cost]) -> [Cost] {
+  costs.filter(cost => not cost.other_land_only)
+}
+
+// Costs of only other land can be added or taken away anywhere, and what's due stays the same.
+pub proof fn same_is_due(
+  a: [Cost],
+  b: [Cost],
+  these: Deductions,
+  those: Deductions,
+  terms: Agreement,
+  land: Amount,
+  mine: Int,
+) {
+  require without_other_lands(a) == without_other_lands(b)
+  require these.are_due(a, terms, land, mine) and those.are_due(b, terms, land, mine)
+
+  claim these.allowed == those.allowed
+
+  allows_no_more(a, b, these.categories, those.categories, terms, land, mine)
+  allows_no_more(b, a, those.categories, these.categories, terms, land, mine)
+}
+
+spec fn borne_in(costs: [Cost], name: Str, land: Amount, mine: Int) -> Int {
+  costs.filter(cost => cost.category == name).sum(cost => cost.land_cents(land, mine))
+}
+
+proof fn borne_without(costs: [Cost], name: Str, land: Amount, mine: Int) {
+  claim borne_in(costs, name, land, mine) == borne_in(without_other_lands(costs), name, land, mine)
+}
+
+proof fn allows_no_more(
+  a: [Cost],
+  b: [Cost],
+  these: [Category],
+  those: [Category],
+  terms: Agreement,
+  land: Amount,
+  mine: Int,
+) {
+  require without_other_lands(a) == without_other_lands(b)
+  require cover(these, a, terms, land, mine) and cover(those, b, terms, land, mine)
+
+  claim these.sum(each => each.allowed) <= those.sum(each => each.allowed)
+
+  prove every this in these {
+    borne_in(a, this.name, land, mine) == borne_in(b, this.name, land, mine)
+  } by {
+    borne_without(a, this.name, land, mine)
+    borne_without(b, this.name, land, mine)
+  }
+
+  sum_of_matched(these, those)
+}
+
+// The two lists can differ in their order, and in the categories that are allowed nothing.
+proof fn sum_of_matched(these: [Category], those: [Category]) {
+  require are_distinct(these)
+  require every this in these {
+    this.allowed == 0
+      or any that in those { that.name == this.name and that.allowed == this.allowed }
+  }
+
+  claim these.sum(each => each.allowed) <= those.sum(each => each.allowed)
+
+  last = these.last() else return
+  rest = these[..these.size - 1]
+  if those.find_where(that => that.name == last.name and that.allowed == last.allowed) is some(at) {
+    sum_of_matched(rest, those.without(at))
+  } else {
+    sum_of_matched(rest, those)
   }
 }
 
