@@ -1,26 +1,7 @@
 # Notes
 
 ## Open questions
-SPEC.md is a brief, and real agreements differ on each of these. Check them against the agreement
-before relying on a figure.
-
-1. **How does the rate rise with price?** We take it to rise in steps. The price at which a sale is
-   valued picks one rate, which applies to all of that sale. Sliding and marginal scales, and rates
-   set by a period's average price, aren't supported.
-2. **At which rate does a deduction count, when sales have different rates?** We spread deductions
-   over the sales in proportion to their value.
-3. **How much of a cost of the whole mine does the land bear?** We take the land's share of the
-   mine's sales by value, since tonnes of one product and ounces of another can't be added.
-4. **Is the minimum payment an advance on later royalties?** We take it as a floor for one
-   statement's period. Neither a top-up nor an unused deduction carries forward.
-5. **Can a sale or a cost be negative, as a credit note is?** We refuse one. Enter the final figures
-   of the sale or the cost that it corrects.
-6. **Should a correct top-up to the minimum be listed?** We list it, as two lines that cancel: the
-   company's top-up and ours.
-8. **Does the agreement say how to round?** We round each sale, as the other rules below say. A
-   company that rounds only its total can be out by a cent or so for each sale, and the bridge lists
-   that against its workings. One unit at 100.0991 and 5% comes to 5.01 here, and to 5.00 that way.
-9. **Should an accented letter look like itself when it's typed another way?** The "ṟ" of "Uluṟu" can
+1. **Should an accented letter look like itself when it's typed another way?** The "ṟ" of "Uluṟu" can
    be one character, or an "r" and then a mark, and a PDF may hold either. That isn't a capital, a
    space or an invisible character, so we take them for different names, though they print the same.
 
@@ -33,7 +14,8 @@ before relying on a figure.
 6. The listed differences add up exactly to the gap between the company's figure and ours.
 7. The land bears only its share of a whole mine's cost, and the company gets every deduction that
    it's due.
-8. Each mistake has its own line in the bridge. A correct statement has none, but see question 6.
+8. Each mistake has its own line in the bridge. A correct statement has none, apart from the two for
+   a top-up to the minimum.
 9. A capital, a space or an invisible character never gets a named cost disallowed, a sale counted
    twice, or our land taken for someone else's.
 10. A cost that served only other land never changes what we're owed.

@@ -27,7 +27,23 @@ The [whole report](examples/red-range.txt) goes on to show the workings. The com
 the case has a mistake, 2 if the arguments are wrong or the file can't be read, and 3 if the report
 couldn't be written.
 
-Agreements differ, so first read the open questions in [NOTES.md](NOTES.md).
+## Terms to check against your agreement
+Agreements differ on each of these, so check them before you rely on a figure. [NOTES.md](NOTES.md)
+has the smaller rules.
+- **Rates rise in steps.** The price at which a sale is valued picks one rate, which applies to all
+  of that sale. Sliding and marginal scales, and rates set by a period's average price, aren't
+  supported.
+- **Deductions are spread over the sales by value,** which matters when sales have different rates.
+- **A whole mine's cost is shared by value.** The land bears its share of the value of the mine's
+  sales, since tonnes of one product and ounces of another can't be added.
+- **The minimum payment is a floor for one statement.** Neither a top-up nor an unused deduction
+  carries forward.
+- **There are no credit notes.** A negative sale or cost is refused, so enter the final figures of
+  the one that it corrects.
+- **A correct top-up to the minimum is listed,** as two lines that cancel: the company's and ours.
+- **Each sale is rounded.** A company that rounds only its total can be out by a cent or so for each
+  sale, and the bridge lists that against its workings. One unit at 100.0991 and 5% comes to 5.01
+  here, and to 5.00 that way.
 
 ## Entering a case
 A case is one JSON file, for one statement. Start from [the example](examples/red-range.json).
@@ -130,7 +146,7 @@ fn main() {
   [src/bridge_rules.stet](src/bridge_rules.stet) says what counts as a mistake.
 - The bridge is empty just when the statement is correct and needs no top-up. A correct statement
   with a top-up has only the two lines for that. "Correct" means to the cent, rounded and with its
-  deductions spread as ours are (questions 2 and 8 in NOTES.md).
+  deductions spread as ours are (see the terms above).
 
 **Where the proofs stop.** They go from a `Case` to a `Recalculation`. They show that the code follows
 our reading of the brief, and can't show that a real agreement reads the same way, or that what was
