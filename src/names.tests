@@ -43,8 +43,23 @@ test "each refusal shows the odd characters in both names" {
 }
 
 test "capitals are ignored in any alphabet" {
-  (a, b) = each(("Uluṟu", "ULUṞU"), ("Straße", "STRASSE"), ("οδός", "ΟΔΌΣ"), ("руда", "Руда"))
+  (a, b) = each(
+    ("Uluṟu", "ULUṞU"),
+    ("Straße", "STRASSE"),
+    ("οδός", "ΟΔΌΣ"),
+    ("руда", "Руда"),
+    ("kırma", "KIRMA"),
+    ("ipek", "İPEK"),
+  )
   expect key(a) == key(b)
+}
+
+test "every letter looks like its capital and its small form" {
+  for c in chars_with("Cased") {
+    for other in [unicode.upper("{c}"), unicode.lower("{c}"), unicode.lower_simple("{c}")] {
+      expect key(other) == key("{c}")
+    }
+  }
 }
 
 test "any other difference makes a different name" {
