@@ -38,8 +38,8 @@
   the land's sales.
 - Any part of a claim that's above the whole mine's cost has its own line, before other land's
   share. Other land has no share of a whole mine's cost unless it sold something.
-- Capitals follow Unicode's default rules. So "Straße" looks like "STRASSE", and "ﬁ" like "fi", but
-  the Turkish "İ" and "ı" don't look like "i" or "I".
+- A letter looks like its capital in any alphabet. So "Straße" looks like "STRASSE", "ﬁ" like "fi",
+  and the Turkish "ı" and "İ" like "i".
 - The invisible characters are Unicode's control, format and default-ignorable ones, the empty
   Braille cell (U+2800), and the mark that's left where a picture was (U+FFFC).
 - A case with both an exact repeat and names that look alike is refused for the repeat.

@@ -88,7 +88,8 @@ fn key(name: Str) -> Text {
     if not is_blank(c) { visible.push_char(c) }
   }
 
-  unicode.fold_full(visible)
+  // Folding leaves the Turkish ı apart from its capital, I, and İ apart from its small form, i.
+  unicode.fold_full(visible).replace("ı", "i").replace("i\u{307}", "i")
 }
 
 // The last two are symbols that are drawn as nothing: an empty Braille cell, and the mark that's
