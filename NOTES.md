@@ -1,25 +1,29 @@
 # Notes
 
 ## Open questions
-1. **Should an accented letter look like itself when it's typed another way?** The "ṟ" of "Uluṟu" can
-   be one character, or an "r" and then a mark, and a PDF may hold either. That isn't a capital, a
-   space or an invisible character, so we take them for different names, though they print the same.
+1. **Should an audit refuse a due date that's before its period ends?** It isn't among the refusals
+   that were asked for, and some agreements are paid in advance, so we accept it. But a due date
+   that's typed with the year before then adds a year's interest to the demand.
 
 ## Rules that must always hold
 1. A sale to a related company is never valued below its benchmark.
 2. We're paid on all the production from our land, and on nobody else's.
 3. Only deductions named in the agreement reduce the royalty, and never by more than their caps.
+   Recouping isn't a deduction: it gives back a top-up that we were already owed.
 4. A higher price never gets a lower rate.
-5. We're never owed less than the minimum payment.
+5. We're never owed less than the minimum payment, even after recouping.
 6. The listed differences add up exactly to the gap between the company's figure and ours.
 7. The land bears only its share of a whole mine's cost, and the company gets every deduction that
    it's due.
 8. Each mistake has its own line in the bridge. A correct statement has none, apart from the two for
-   a top-up to the minimum.
+   a top-up to the minimum and, in an audit, those for the company's recouping and ours.
 9. A capital, a space or an invisible character never gets a named cost disallowed, a sale counted
    twice, or our land taken for someone else's.
 10. A cost that served only other land never changes what we're owed.
 11. What a line of the bridge says is true of the case.
+12. No top-up is recouped twice or too late.
+13. An audit's balance is exactly royalty owed, plus interest, less payments.
+14. Only overdue royalty earns interest. Interest never does.
 
 ## Other rules
 - A sale's value is rounded up to the cent, so that rounding can't take it below its benchmark. A
@@ -47,5 +51,18 @@
   both, a repeated sale id, a missing benchmark, a product from the land that has no rates, or a
   value or total above about 92 million billion (or 922 trillion, for a sale's quantity). That
   includes the totals partway through the bridge.
-- A sale's month only picks its benchmark. Every sale and cost that's entered is taken to be in the
-  statement's period, and in one currency.
+- In a single case, a sale's month only picks its benchmark. An audit also refuses a sale that's
+  outside its statement's period. Every cost is taken to be in that period, and all money to be in
+  one currency.
+- In an audit, the bridge's lines from the company's workings to the minimum are those of a single
+  case whose figure is what the company stated plus what it recouped.
+- An audit has to list its `payments`, even if there are none. An interest rate can't be negative,
+  but may be over 100%.
+- Due dates needn't be in order, and may be the same.
+- The account has one row for each date, with that date's charges and payments added up. A row's
+  days, rate and interest are for the time since the row above. Interest is rounded at every row,
+  even one for a payment of nothing or a rate that's the same as the last.
+- A rate that starts after `as_at` has no row and no effect. A payment may come before the first rate.
+- An audit is too large if a statement is, or if any of these is above about 92 million billion: a
+  company's figure plus what it recouped, the total royalty, interest or payments, or the balance on
+  any date.
