@@ -14,6 +14,9 @@ pub type Price = PerUnit where it >= 0
 pub type Percentage = Decimal(4)
 pub type Percent = Percentage where 0 <= it <= 100
 
+// Unlike a share of something, a rate of interest can be over 100%.
+pub type YearlyPercent = Percentage where it >= 0
+
 // A value or a total doesn't fit in its type, which for Money is over 92 million billion.
 pub data TooLarge {}
 
@@ -71,6 +74,15 @@ pub fn share_of(amount: Amount, part: Amount, whole: Amount) -> Amount {
 
   if whole == 0 { return 0 }
   amount.mul_div_decimal(part, whole, :half_up) else never
+}
+
+// Simple interest, to the nearest cent. Every year has 365 days.
+pub fn interest_on(amount: Amount, percent: YearlyPercent, days: Int) -> Amount {
+  require days >= 0
+
+  exact = (i128(percent.units) * days).checked_mul(amount.units) else fail TooLarge {}
+  cents = exact.div_round(365 * 1_000_000, :half_up) else never
+  Money.units(Int.of(cents) else fail TooLarge {})
 }
 
 pub fn add(a: Amount, b: Amount) -> Amount { a.checked_add(b) else fail TooLarge {} }

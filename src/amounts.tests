@@ -25,3 +25,17 @@ test "figures that don't fit are refused" {
   expect total([most, 0], amount => amount) == most
   expect total([most, 0.01], amount => amount) fails TooLarge {}
 }
+
+test "interest goes to the nearest cent, with halves going up" {
+  expect interest_on(18.25, percent: 10, days: 1) == 0.01
+  expect interest_on(18.24, percent: 10, days: 1) == 0
+  expect interest_on(100, percent: 250, days: 365) == 250
+}
+
+test "interest is refused only if it's too large itself" {
+  highest = Percentage.units(Int.max_value())
+  expect interest_on(most, percent: 100, days: 365) == most
+  expect interest_on(0.01, highest, days: 365) == 92_233_720_368.55
+  expect interest_on(0, highest, days: 3_000_000) == 0
+  expect interest_on(most, each(100, highest), days: 366) fails TooLarge {}
+}

@@ -1,5 +1,5 @@
 // Small inputs that the tests share.
-import time { YearMonth }
+import time { Date, YearMonth }
 import ./agreement { Agreement, Cap, Step }
 import ./amounts { Amount, Price, Quantity }
 import ./costs { Cost }
@@ -8,6 +8,8 @@ import ./sales { Benchmarks, Sale, Source }
 
 pub const july = YearMonth { year: 2026, month: 7 }
 pub const august = YearMonth { year: 2026, month: 8 }
+
+pub fn date(text: Str) -> Date { Date.parse(text) else panic("that isn't a date") }
 
 // Ore pays 2%, or 5% from a price of 100. Freight is capped at 10% of value.
 pub fn terms() -> Agreement {
