@@ -29,6 +29,9 @@ pub type Reason =
   | over_overall_cap(disallowed: Amount)
   | over_sales_value(disallowed: Amount)
   | minimum_payment(minimum: Amount)
+  // Only an audit has these two, as a statement's first line and its last.
+  | company_recouped(amount: Amount)
+  | recouped
 
 pub type Bridge {
   pub readonly company_royalty: Amount,

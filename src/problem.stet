@@ -1,4 +1,5 @@
-import time { YearMonth }
+import time { Date, YearMonth }
+import ./amounts { TooLarge }
 import ./names { quoted }
 
 // Why a case was refused. In each of these, a guess could give a wrong figure unnoticed.
@@ -37,6 +38,47 @@ pub Problem is Shown {
       :category_looks_named(category, named) =>
         "a cost's category {quoted(category)} looks like the agreement's {quoted(named)}, "
           + "but isn't the same"
+    }
+  }
+}
+
+// A statement's first and last months.
+pub data Period { from: YearMonth, to: YearMonth }
+
+pub Period is Shown {
+  fn text(self) -> Text { "{@from} to {@to}" }
+}
+
+// Why an audit was refused.
+pub type AuditProblem =
+  | statement_refused(period: Period, problem: Problem)
+  | statement_too_large(period: Period)
+  | sale_outside_period(period: Period, sale: Text, month: YearMonth)
+  | period_backwards(period: Period)
+  | period_out_of_turn(period: Period, previous: Period)
+  | due_too_late(period: Period, due: Date, as_at: Date)
+  | payment_too_late(date: Date, as_at: Date)
+  | rate_out_of_turn(from: Date, previous: Date)
+  // This names the statement with the earliest due date.
+  | no_interest_rate(period: Period, due: Date)
+
+pub AuditProblem is Shown {
+  fn text(self) -> Text {
+    match self {
+      :statement_refused(period, problem) => "in the statement for {period}, {problem}"
+      :statement_too_large(period) => "in the statement for {period}, {TooLarge {}}"
+      :sale_outside_period(period, sale, month) =>
+        "in the statement for {period}, sale {sale} is in {month}, which is outside that period"
+      :period_backwards(period) => "the period {period} ends before it starts"
+      :period_out_of_turn(period, previous) =>
+        "the period {period} doesn't start the month after the previous one, {previous}"
+      :due_too_late(period, due, as_at) =>
+        "the statement for {period} is due on {due}, which is after as_at, {as_at}"
+      :payment_too_late(date, as_at) => "the payment on {date} is after as_at, {as_at}"
+      :rate_out_of_turn(from, previous) =>
+        "the interest rate from {from} doesn't start after the previous one, from {previous}"
+      :no_interest_rate(period, due) =>
+        "no interest rate has started by {due}, when the statement for {period} is due"
     }
   }
 }

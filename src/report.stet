@@ -63,6 +63,8 @@ pub fn describe(reason: Reason) -> Text {
     :over_overall_cap(cost) => "All costs: {money(cost)} is over the overall cap"
     :over_sales_value(cost) => "All costs: {money(cost)} is over the value of the land's sales"
     :minimum_payment(minimum) => "Top-up to the minimum payment of {money(minimum)}"
+    :company_recouped(amount) => "The company recouped {money(amount)}"
+    :recouped => "Recouped from earlier top-ups"
   }
 }
 
