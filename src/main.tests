@@ -1,10 +1,13 @@
 // These tests run the real main on a simulated machine.
 import server/scenarios { CommandResult, run_command }
 import ./sales { Sale }
+import ./sample_audits { base_audit }
 import ./samples { rail_case, rail_case_with }
 
 const example: [u8] = embed "../examples/red-range.json"
 const example_report: [u8] = embed "../examples/red-range.txt"
+const example_audit: [u8] = embed "../examples/audit.json"
+const example_audit_report: [u8] = embed "../examples/audit.txt"
 
 fn with_case(case: Str, scene: fn()) {
   scenarios.run(main, autostart: false, files: [("case.json", case)], scene)
@@ -55,8 +58,8 @@ test "a missing file or argument exits with 2" with scenarios {
   })
 }
 
-fn refused_at(case: Str) -> Text? {
-  _ = json.decode<Case>(case) catch e { return e.path }
+fn refused_at<T: json.Json + Owned>(source: Str) -> Text? {
+  _ = json.decode<T>(source) catch e { return e.path }
   none
 }
 
@@ -81,7 +84,7 @@ test "a field that the figure depends on can't be left out" {
 
   // Unlike the command's reader, this one skips the renamed field.
   without = example.utf8_lossy().replace(field, `"_` + field[1..])
-  expect refused_at(without) == path
+  expect refused_at<Case>(without) == path
 }
 
 fn expect_refusal(case: Str, message: Str) {
@@ -213,4 +216,66 @@ test "a cost can't have served both the whole mine and only other land" with sce
 test "a whole mine's cost may say that it isn't only other land's" with scenarios {
   case = rail_case.replace("10000", `10000, "whole_mine_cost": 40000, "other_land_only": false`)
   expect_bridge(case, ["4,500.00  Company's figure", "4,500.00  Amount owed"])
+}
+
+test "the example audit's report is printed" with scenarios {
+  with_case(example_audit.utf8_lossy(), () => {
+    expect run_command("--audit case.json")
+      == CommandResult { stdout: example_audit_report.utf8_lossy() }
+  })
+}
+
+test "an audit isn't taken for a case, nor a case for an audit" with scenarios {
+  (source, command) = each((example_audit, "case.json"), (example, "--audit case.json"))
+  with_case(source.utf8_lossy(), () => {
+    outcome = run_command(command)
+    expect outcome.exit_code == 1 and outcome.stdout == ""
+  })
+}
+
+fn expect_audit_refusal(source: Str, message: Str) {
+  with_case(source, () => {
+    expect run_command("--audit case.json")
+      == CommandResult { exit_code: 1, stderr: "royalty: {message}\n" }
+  })
+}
+
+test "an audit with a mistake exits with 1, and has no report" with scenarios {
+  expect_audit_refusal(
+    json.encode(Audit { ..base_audit(), benchmarks: Map() }),
+    "in the statement for 2025-07 to 2025-09, sale S-1 is to a related company, "
+      + `and "ore" has no benchmark for 2025-07`,
+  )
+}
+
+test "an audit with no statements is refused" with scenarios {
+  source = json.encode(base_audit())
+  statements = json.parse(source).at("statements").json()
+  expect_audit_refusal(source.replace(statements, "[]"), `"statements": can't be empty`)
+}
+
+test "a field that the demand depends on can't be left out" {
+  (field, path) = each(
+    (`"statements"`, "statements"),
+    (`"from": "2025-04"`, "statements[1].from"),
+    (`"to"`, "statements[0].to"),
+    (`"due"`, "statements[0].due"),
+    (`"company_royalty"`, "statements[0].company_royalty"),
+    (`"sales"`, "statements[0].sales"),
+    (`"costs"`, "statements[0].costs"),
+    (`"payments"`, "payments"),
+    (`"amount"`, "payments[0].amount"),
+    (`"percent": 12`, "interest[1].percent"),
+    (`"as_at"`, "as_at"),
+  )
+
+  expect refused_at<Audit>(example_audit.utf8_lossy().replace(field, `"_` + field[1..])) == path
+}
+
+test "nothing is recouped if recoup_months is left out" with scenarios {
+  with_case(example_audit.utf8_lossy().replace(`"recoup_months": 6,`, ""), () => {
+    outcome = run_command("--audit case.json")
+    expect outcome.stdout.contains("Total royalty owed   10,000.00\n")
+    expect not outcome.stdout.contains("earlier top-ups")
+  })
 }

@@ -1,43 +1,123 @@
-// Lays a recalculation out for a person to read, and to check by hand.
+// Lays a recalculation or an audit out for a person to read, and to check by hand.
 import unicode { Align }
-import ./amounts { Money, Percent, Price, Quantity }
-import ./bridge { Reason }
+import ./account { Account }
+import ./amounts { Amount, Money, Percentage, Price, Quantity, YearlyPercent }
+import ./audit { Audit, Finding, Findings, Statement }
+import ./bridge { Difference, Reason }
 import ./costs { Category }
 import ./royalty { Case, Recalculation }
 import ./sales { ValuedSale }
 
 pub fn write(case: Case, result: Recalculation) -> Text {
   [
-    summary(case, result),
-    bridge_table(case, result),
+    summary(case.title, case.company_royalty, result.owed),
+    bridge_table(case.company_royalty, result.differences, result.owed),
     sales_table(result.sales),
     costs_table(result.deductions.categories),
-    calculation(case, result),
+    calculation(result, case.agreement.minimum_payment, recouped: 0, owed: result.owed),
   ].join("\n")
 }
 
-fn summary(case: Case, result: Recalculation) -> Text {
-  gap = result.owed - case.company_royalty
-  verdict: Text = if gap > 0 { "Understated by" } else if gap < 0 { "Overstated by" } else { "Gap" }
+pub fn write_audit(audit: Audit, findings: Findings) -> Text {
+  var sections: List<Text> = [
+    demand(audit, findings.account),
+    statements_table(audit.statements, findings.statements),
+    account_table(findings.account),
+  ]
+  for at, statement in audit.statements {
+    found = findings.statements[at]
+    sections.append([
+      summary("{statement.period()}", statement.company_royalty, found.owed),
+      bridge_table(statement.company_royalty, found.differences, found.owed),
+      sales_table(found.alone.sales),
+      costs_table(found.alone.deductions.categories),
+      calculation(found.alone, statement.minimum(audit.agreement), found.recouped, found.owed),
+    ])
+  }
+
+  sections.join("\n")
+}
+
+fn demand(audit: Audit, account: Account) -> Text {
+  verdict: Text = if account.balance < 0 { "Overpaid by" } else { "Balance" }
   section(
-    case.title,
+    audit.title,
     [:left, :right],
     [
-      ["Amount owed", money(result.owed)],
-      ["Company's figure", money(case.company_royalty)],
+      ["As at", "{audit.as_at}"],
+      ["Total royalty owed", money(account.charged)],
+      ["Total interest", money(account.interest)],
+      ["Total paid", money(account.paid)],
+      [verdict, money(account.balance.abs())],
+      ["Of which interest", money(account.unpaid_interest)],
+      ["Daily interest", money(account.daily_interest)],
+    ],
+  )
+}
+
+fn statements_table(statements: [Statement], findings: [Finding]) -> Text {
+  var rows: List<List<Text>> = [
+    ["Period", "Company's figure", "Amount owed", "Difference", "Recouped"],
+  ]
+  for at, statement in statements {
+    found = findings[at]
+    rows.push([
+      "{statement.period()}",
+      money(statement.company_royalty),
+      money(found.owed),
+      signed(found.owed - statement.company_royalty),
+      money(found.recouped),
+    ])
+  }
+
+  section("Statements", [:left, :right, :right, :right, :right], rows)
+}
+
+// A balance includes interest, so the royalty that earned each row's interest is shown too. The
+// last line does the same for the daily interest.
+fn account_table(account: Account) -> Text {
+  var rows: List<List<Text>> = [
+    ["Date", "Days", "Rate", "On royalty", "Interest", "Charges", "Payments", "Balance"],
+  ]
+  for entry in account.entries {
+    rows.push([
+      "{entry.date}",
+      entry.days.with_commas(),
+      interest_rate(entry.percent),
+      money(entry.overdue),
+      money(entry.interest),
+      money(entry.charged),
+      money(entry.paid),
+      money(entry.balance),
+    ])
+  }
+
+  section("Account", [:left, :right, :right, :right, :right, :right, :right, :right], rows)
+    + "Unpaid royalty is now {money(account.unpaid_royalty)}, "
+    + "and the rate is {interest_rate(account.percent)}.\n"
+}
+
+fn summary(title: Str, stated: Amount, owed: Amount) -> Text {
+  gap = owed - stated
+  verdict: Text = if gap > 0 { "Understated by" } else if gap < 0 { "Overstated by" } else { "Gap" }
+  section(
+    title,
+    [:left, :right],
+    [
+      ["Amount owed", money(owed)],
+      ["Company's figure", money(stated)],
       [verdict, money(gap.abs())],
     ],
   )
 }
 
-fn bridge_table(case: Case, result: Recalculation) -> Text {
-  var rows: List<List<Text>> = [[money(case.company_royalty), "Company's figure"]]
-  for difference in result.differences {
-    sign = if difference.amount > 0 { "+" } else { "" }
-    rows.push(["{sign}{money(difference.amount)}", describe(difference.reason)])
+fn bridge_table(stated: Amount, differences: [Difference], owed: Amount) -> Text {
+  var rows: List<List<Text>> = [[money(stated), "Company's figure"]]
+  for difference in differences {
+    rows.push([signed(difference.amount), describe(difference.reason)])
   }
 
-  rows.push([money(result.owed), "Amount owed"])
+  rows.push([money(owed), "Amount owed"])
   section("Bridge", [:right, :left], rows)
 }
 
@@ -97,21 +177,19 @@ fn costs_table(categories: [Category]) -> Text {
   section("Costs", [:left, :right, :right, :right], rows)
 }
 
-fn calculation(case: Case, result: Recalculation) -> Text {
+fn calculation(result: Recalculation, minimum: Amount, recouped: Amount, owed: Amount) -> Text {
   totals = result.totals
-  section(
-    "Calculation",
-    [:left, :right],
-    [
-      ["Value of the whole mine's sales", money(result.sales.sum(sale => sale.whole_value))],
-      ["Value of the land's sales (A)", money(totals.value)],
-      ["Deductions, after all caps (B)", money(totals.deductions)],
-      ["Royalty before deductions (C)", money(totals.gross_royalty)],
-      ["Royalty, C x (A - B) / A", money(totals.royalty())],
-      ["Minimum payment", money(case.agreement.minimum_payment)],
-      ["Amount owed", money(result.owed)],
-    ],
-  )
+  var rows: List<List<Text>> = [
+    ["Value of the whole mine's sales", money(result.sales.sum(sale => sale.whole_value))],
+    ["Value of the land's sales (A)", money(totals.value)],
+    ["Deductions, after all caps (B)", money(totals.deductions)],
+    ["Royalty before deductions (C)", money(totals.gross_royalty)],
+    ["Royalty, C x (A - B) / A", money(totals.royalty())],
+    ["Minimum payment", money(minimum)],
+  ]
+  if recouped > 0 { rows.push([describe(:recouped), money(-recouped)]) }
+  rows.push(["Amount owed", money(owed)])
+  section("Calculation", [:left, :right], rows)
 }
 
 // The heading goes through `format_table` too, which replaces control characters. So a name that's
@@ -121,6 +199,15 @@ fn section(heading: Str, alignments: [Align], rows: [List<Text>]) -> Text {
 }
 
 fn money(amount: Money) -> Text { amount.text().with_commas() }
+
+fn signed(amount: Money) -> Text {
+  if amount > 0 { "+{money(amount)}" } else { money(amount) }
+}
+
 fn quantity(amount: Quantity) -> Text { amount.text().without_trailing_zeros().with_commas() }
 fn price(amount: Price) -> Text { amount.text().without_trailing_zeros().with_commas() }
-fn percent(rate: Percent) -> Text { "{rate.text().without_trailing_zeros()}%" }
+fn percent(rate: Percentage) -> Text { "{rate.text().without_trailing_zeros()}%" }
+
+fn interest_rate(rate: YearlyPercent?) -> Text {
+  if rate is some(yearly) { percent(yearly) } else { "-" }
+}

@@ -1,5 +1,6 @@
 import json
-import ./samples { case_of, cost, sale }
+import ./sample_audits { base_audit, payment, year_audit }
+import ./samples { case_of, cost, date, sale }
 import ./stories { Story }
 
 const example: [u8] = embed "../examples/red-range.json"
@@ -78,4 +79,76 @@ test "the figures that are printed are those that were worked out" (story: Story
     case.agreement.minimum_payment,
     result.owed,
   ]
+}
+
+fn audit_sections(given: Audit) -> List<List<Text>> {
+  written = write_audit(given, audit.examine(given))
+  written.split_text("\n\n")
+    .map(section => section.lines().map(line => line.words().list().join(" ")))
+}
+
+test "an audit's report has the demand, the statements and the account" {
+  sections = audit_sections(year_audit())
+  expect sections.size == 3 + 4 * 5
+  expect sections[0] == [
+    "Base",
+    "As at 2026-10-30",
+    "Total royalty owed 14,000.00",
+    "Total interest 495.14",
+    "Total paid 8,000.00",
+    "Balance 6,495.14",
+    "Of which interest 485.06",
+    "Daily interest 1.65",
+  ]
+  expect sections[1][2..] == [
+    "2025-01 to 2025-03 2,000.00 2,000.00 0.00 0.00",
+    "2025-04 to 2025-06 3,000.00 3,400.00 +400.00 0.00",
+    "2025-07 to 2025-09 3,000.00 4,000.00 +1,000.00 1,000.00",
+    "2025-10 to 2025-12 5,000.00 4,600.00 -400.00 400.00",
+  ]
+  expect sections[2][5..] == [
+    "2025-10-30 92 10% 400.00 10.08 4,000.00 3,000.00 1,410.08",
+    "2026-01-30 92 10% 1,410.08 35.54 4,600.00 0.00 6,045.62",
+    "2026-10-30 273 10% 6,010.08 449.52 0.00 0.00 6,495.14",
+    "Unpaid royalty is now 6,010.08, and the rate is 10%.",
+  ]
+}
+
+test "a negative balance is called overpaid, and a time before the first rate has none" {
+  var given = Audit { ..base_audit(), payments: [payment("2025-04-01", 12_000)] }
+  given.interest[0].from = date("2025-04-30")
+  sections = audit_sections(given)
+  expect sections[0][5..]
+    == ["Overpaid by 2,000.00", "Of which interest 0.00", "Daily interest 0.00"]
+  expect sections[2][3] == "2025-04-30 29 - 0.00 0.00 2,000.00 0.00 -10,000.00"
+
+  given.payments[0].amount = 10_000
+  expect audit_sections(given)[0][5] == "Balance 0.00"
+}
+
+test "a statement with no recouping has its usual report, headed by its period" (story: Story) {
+  case = Case { ..story.to_case(), title: "2026-07 to 2027-07" }
+  given = Audit {
+    ..base_audit(),
+    agreement: case.agreement,
+    other_land: case.other_land,
+    benchmarks: case.benchmarks,
+    statements: [
+      Statement {
+        from: samples.july,
+        to: sample_audits.month("2027-07"),
+        due: date("2027-08-31"),
+        company_royalty: case.company_royalty,
+        sales: case.sales,
+        costs: case.costs,
+      },
+    ],
+    as_at: date("2028-01-01"),
+  }
+
+  expect write_audit(given, audit.examine(given)).ends_with("\n\n" + report_on(case))
+}
+
+test "an audit's title can't forge a line" {
+  expect audit_sections(Audit { ..base_audit(), title: "x\nBalance 0.00" })[0].size == 8
 }
