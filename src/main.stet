@@ -3,7 +3,8 @@ import cli
 import io
 import json
 import system
-import ./audit { Audit }
+import ./audit
+import ./audit_file
 import ./report
 import ./royalty { Case }
 
@@ -34,7 +35,7 @@ fn report_on_case(source: [u8]) -> Text {
 }
 
 fn report_on_audit(source: [u8]) -> Text {
-  given = json.decode_strict<Audit>(source)
+  given = audit_file.read(source)
   report.write_audit(given, audit.examine(given))
 }
 

@@ -1,5 +1,6 @@
 // These tests run the real main on a simulated machine.
 import server/scenarios { CommandResult, run_command }
+import ./audit { Audit }
 import ./sales { Sale }
 import ./sample_audits { base_audit }
 import ./samples { rail_case, rail_case_with }
@@ -278,4 +279,26 @@ test "nothing is recouped if recoup_months is left out" with scenarios {
     expect outcome.stdout.contains("Total royalty owed   10,000.00\n")
     expect not outcome.stdout.contains("earlier top-ups")
   })
+}
+
+// Each of these is one edit to the example audit.
+table Misreading   | right: Str                | wrong: Str                | message: Str {
+  no_such_day      | "2026-01-11"              | "2026-02-30"              | `in the payment on 2026-02-30, "payments[3].date": must be a date, such as 2026-01-02`
+  refund           | "1040"                    | "-1040"                   | `in the payment on 2026-01-11, "payments[3].amount": must be at least 0`
+  no_such_due_date | `"due": "2025-07-30"`     | `"due": "2025-06-31"`     | `in the statement for 2025-04 to 2025-06, due on 2025-06-31, "statements[1].due": must be a date, such as 2026-01-02`
+  no_such_demand   | "2026-10-30"              | "2026-11-31"              | `in the demand as at 2026-11-31, "as_at": must be a date, such as 2026-01-02`
+  no_such_month    | `"2025-06"`               | `"2025-13"`               | `in the statement for 2025-04 to 2025-13, "statements[1].to": must be a year and month, such as 2026-01`
+  no_last_month    | `"to": "2025-06",`        | ""                        | `"statements[1].to": is needed`
+  negative_price   | `"price": 60`             | `"price": -60`            | `in the statement for 2025-07 to 2025-09, "statements[2].sales[0].price": must be at least 0`
+  two_prices       | `"price": 60`             | `"price": 60, "price": 6` | `in the statement for 2025-07 to 2025-09, "statements[2].sales[0].price": appears twice`
+  misspelled       | `"company_recouped": 500` | `"company_recoupd": 500`  | `in the statement for 2025-07 to 2025-09, "statements[2]": line 33: company_recoupd isn't allowed here. Did you mean company_recouped?`
+  negative_rate    | `"percent": 12`           | `"percent": -12`          | `in the interest rate from 2026-07-01, "interest[1].percent": must be at least 0`
+  negative_months  | `"recoup_months": 6`      | `"recoup_months": -6`     | `"recoup_months": must be at least 0`
+  part_of_a_month  | `"recoup_months": 6`      | `"recoup_months": 6.5`    | `"recoup_months": must be a whole number`
+}
+
+test "a mistake in reading an audit is named by its period or date, if it has one" with scenarios {
+  mistake = each(Misreading.all)
+  source = example_audit.utf8_lossy().replace(mistake.right, mistake.wrong)
+  expect_audit_refusal(source, mistake.message)
 }
