@@ -1,11 +1,15 @@
-// What other projects import. Build a Case, or read one from JSON, and call `recalculate`.
+// What other projects import. Build a Case, or read one from JSON, and call `recalculate`. For
+// several statements, build an Audit and call `examine`.
 pub module
 
+import ./src/account
 import ./src/agreement
 import ./src/amounts
+import ./src/audit as auditing
 import ./src/bridge
 import ./src/costs
 import ./src/problem
+import ./src/recouping
 import ./src/report
 import ./src/royalty as core
 import ./src/sales
@@ -19,6 +23,17 @@ pub fn recalculate(case: Case) -> Recalculation fails Problem | TooLarge {
 
 // The report that the command prints.
 pub fn write_report(case: Case, result: Recalculation) -> Text { report.write(case, result) }
+
+pub fn examine(audit: Audit) -> Findings fails AuditProblem | TooLarge {
+  claim same as auditing.examine
+
+  auditing.examine(audit)
+}
+
+// The report that the command prints with --audit. The findings have to be that audit's.
+pub fn write_audit_report(audit: Audit, findings: Findings) -> Text {
+  report.write_audit(audit, findings)
+}
 
 // A reason in the report's words.
 pub fn describe(reason: Reason) -> Text { report.describe(reason) }
@@ -48,6 +63,22 @@ pub type Reason = bridge.Reason
 pub type Problem = problem.Problem
 pub type TooLarge = amounts.TooLarge
 
+// What goes into an audit.
+pub type Audit = auditing.Audit
+pub type Statements = auditing.Statements
+pub type Statement = auditing.Statement
+pub type Months = recouping.Months
+pub type Transfer = account.Transfer
+pub type InterestRate = account.InterestRate
+
+// What comes out of one.
+pub type Findings = auditing.Findings
+pub type Finding = auditing.Finding
+pub type Account = account.Account
+pub type Entry = account.Entry
+pub type AuditProblem = problem.AuditProblem
+pub type Period = problem.Period
+
 // The numbers.
 pub type Money = amounts.Money
 pub type Amount = amounts.Amount
@@ -57,3 +88,4 @@ pub type PerUnit = amounts.PerUnit
 pub type Price = amounts.Price
 pub type Percentage = amounts.Percentage
 pub type Percent = amounts.Percent
+pub type YearlyPercent = amounts.YearlyPercent

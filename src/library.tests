@@ -1,9 +1,11 @@
 // Imports the library by its name, and so sees only what another project would.
 import json
-import royalty { Case, Cost, Problem, Reason }
+import royalty { Audit, AuditProblem, Case, Cost, Problem, Reason, Transfer }
 
 const example: [u8] = embed "../examples/red-range.json"
 const example_report: [u8] = embed "../examples/red-range.txt"
+const example_audit: [u8] = embed "../examples/audit.json"
+const example_audit_report: [u8] = embed "../examples/audit.txt"
 
 test "a caller can read a case, and get the figure, the reasons and the report" {
   case = json.decode_strict<Case>(example)
@@ -22,4 +24,19 @@ test "a caller can change a case, and tell why one is refused" {
     "S-3",
     "ML 207",
   )
+}
+
+test "a caller can read an audit, and get the balance, the reasons and the report" {
+  given = json.decode_strict<Audit>(example_audit)
+  findings = royalty.examine(given)
+  expect findings.account.balance == 1086.63
+  expect findings.statements[1].differences[0].reason == Reason.company_recouped(1000)
+  expect royalty.write_audit_report(given, findings) == example_audit_report.utf8_lossy()
+}
+
+test "a caller can change an audit, and tell why one is refused" {
+  var given = json.decode_strict<Audit>(example_audit)
+  given.payments.push(Transfer { date: given.as_at, amount: 1086.63 })
+  expect royalty.examine(given).account.balance == 0
+  expect royalty.examine(Audit { ..given, interest: [] }) fails AuditProblem.no_interest_rate(_, _)
 }
