@@ -78,7 +78,11 @@ pub fn share_of(amount: Amount, part: Amount, whole: Amount) -> Amount {
 
 // Simple interest, to the nearest cent. Every year has 365 days.
 pub fn interest_on(amount: Amount, percent: YearlyPercent, days: Int) -> Amount {
+  spec cents_due = nearest(amount.units * percent.units * days, 365 * 1_000_000)
+
   require days >= 0
+  claim fails == (cents_due > Int.max_value())
+  claim if succeeds { result.units == cents_due }
 
   exact = (i128(percent.units) * days).checked_mul(amount.units) else fail TooLarge {}
   cents = exact.div_round(365 * 1_000_000, :half_up) else never
