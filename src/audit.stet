@@ -4,6 +4,7 @@ import time { Date, YearMonth }
 import ./account { Account, InterestRate, Transfer }
 import ./agreement { Agreement }
 import ./amounts { Amount, TooLarge }
+import ./audit_rules as rules
 import ./bridge { Difference }
 import ./costs { Cost }
 import ./problem { AuditProblem, Period, Problem }
@@ -64,7 +65,65 @@ pub data Finding {
 }
 
 pub fn examine(audit: Audit) -> Findings fails AuditProblem | TooLarge {
-  refuse_periods(audit.statements)
+  spec count = audit.statements.size
+
+  // A good audit gets findings, a bad one doesn't, and a refusal gives a true reason.
+  claim never panics
+  claim terminates
+  claim if rules.is_complete(audit) and rules.fits(audit) { succeeds }
+  claim if succeeds { rules.is_complete(audit) }
+  claim if fails AuditProblem(problem) { rules.has(audit, problem) }
+
+  // Each statement is recalculated alone, and then recoups all that it may and no more.
+  claim if succeeds {
+    result.statements.size == count and every at, statement in audit.statements {
+      rules.is_result_of(audit, statement, result.statements[at].alone)
+        and rules.is_net_of_recouping(result.statements[at], statement.company_recouped)
+    }
+  }
+
+  claim if succeeds {
+    every at in 0..count {
+      recouping.recoups_rightly(
+        rules.standings_of(audit, result.statements),
+        result.statements.map(finding => finding.recouped),
+        at,
+        audit.recoup_months,
+      )
+    }
+  }
+
+  // It still owes its minimum, and its bridge adds up exactly.
+  claim if succeeds {
+    every at, statement in audit.statements {
+      result.statements[at].owed >= rules.minimum_of(audit, statement)
+        and result.statements[at].differences.sum(line => line.amount.units)
+          == result.statements[at].owed.units - statement.company_royalty.units
+    }
+  }
+
+  // The balance is royalty owed, plus interest, less payments.
+  claim if succeeds {
+    rules.books_of(audit, result.statements).explain(result.account)
+  }
+
+  claim if succeeds {
+    result.account.balance.units
+      == result.statements.sum(finding => finding.owed.units)
+        + result.account.interest.units
+        - audit.payments.sum(payment => payment.amount.units)
+  }
+
+  // Only overdue royalty earns interest.
+  claim if succeeds {
+    rules.books_of(audit, result.statements).earn_only_on_royalty(result.account.entries)
+  }
+
+  claim if succeeds and rules.books_of(audit, result.statements).are_paid_on_time() {
+    result.account.interest == 0 and result.account.daily_interest == 0
+  }
+
+  refuse_periods(audit)
   refuse_dates(audit)
   alone = recalculate_each(audit)
   standings = List.filled_by(alone.size, i => Standing {
@@ -73,25 +132,55 @@ pub fn examine(audit: Audit) -> Findings fails AuditProblem | TooLarge {
     minimum: audit.statements[i].minimum(audit.agreement),
   })
 
+  proof rules.periods_rise(audit.statements)
+  prove standings.sum(each => each.minimum.units)
+    <= audit.statements.sum(each => rules.most_owed_cents(audit, each))
   recouped = recouping.recoup(standings, audit.recoup_months)
+  spec results = alone
   var findings = List<Finding>()
   for at, result in take alone {
+    invariant findings.size == at and every i in 0..at {
+      findings[i].alone == results[i]
+        and findings[i].recouped == recouped[i]
+        and findings[i].alone.totals == results[i].totals
+        and findings[i].owed.units == results[i].owed.units - recouped[i].units
+        and findings[i].owed >= standings[i].minimum
+        and rules.is_net_of_recouping(findings[i], audit.statements[i].company_recouped)
+        and findings[i].differences.sum(line => line.amount.units)
+          == findings[i].owed.units - audit.statements[i].company_royalty.units
+    }
+
+    prove recouping.recoups_rightly(standings, recouped, at, audit.recoup_months)
+    prove rules.is_sound(audit, audit.statements[at], result)
     findings.push(after_recouping(result, audit.statements[at].company_recouped, recouped[at]))
   }
 
+  prove rules.standings_of(audit, findings) == standings
+  prove findings.map(finding => finding.recouped) == recouped
   charges = List.filled_by(findings.size, i => Transfer {
     date: audit.statements[i].due,
     amount: findings[i].owed,
   })
 
+  prove rules.books_of(audit, findings).charges == charges
+  prove charges.sum(each => each.amount.units) == findings.sum(finding => finding.owed.units)
+  prove charges.sum(each => each.amount.units)
+    <= audit.statements.sum(each => rules.most_owed_cents(audit, each))
   Findings {
     statements: findings,
     account: account.draw_up(charges, audit.payments, audit.interest, audit.as_at),
   }
 }
 
-fn refuse_periods(statements: [Statement]) {
+fn refuse_periods(audit: Audit) {
+  claim succeeds == rules.have_good_periods(audit.statements)
+  claim if fails problem { rules.has(audit, problem) }
+
+  statements = audit.statements
   for at, statement in statements {
+    invariant every i in 0..at { rules.has_good_period(statements, i) }
+
+    prove if rules.have_good_periods(statements) { rules.has_good_period(statements, at) }
     if statement.to < statement.from { fail AuditProblem.period_backwards(statement.period()) }
     if at > 0 and statements[at - 1].to.months_until(statement.from) != 1 {
       fail AuditProblem.period_out_of_turn(statement.period(), statements[at - 1].period())
@@ -106,6 +195,9 @@ fn refuse_periods(statements: [Statement]) {
 }
 
 fn refuse_dates(audit: Audit) {
+  claim succeeds == rules.has_good_dates(audit)
+  claim if fails problem { rules.has(audit, problem) }
+
   for statement in audit.statements {
     if statement.due > audit.as_at {
       fail AuditProblem.due_too_late(statement.period(), statement.due, audit.as_at)
@@ -120,6 +212,10 @@ fn refuse_dates(audit: Audit) {
 
   rates = audit.interest
   for at in 1..rates.size {
+    invariant every j in 0..min(at, rates.size) {
+      every i in 0..j { rates[i].from < rates[j].from }
+    }
+
     if rates[at].from <= rates[at - 1].from {
       fail AuditProblem.rate_out_of_turn(rates[at].from, rates[at - 1].from)
     }
@@ -132,6 +228,20 @@ fn refuse_dates(audit: Audit) {
 }
 
 fn recalculate_each(audit: Audit) -> List<Recalculation> {
+  claim if fails problem { rules.has(audit, problem) }
+  claim if rules.has_complete_cases(audit)
+      and audit.statements.all(each => rules.statement_fits(audit, each)) {
+    succeeds
+  }
+
+  claim if succeeds { rules.has_complete_cases(audit) }
+  claim if succeeds {
+    result.size == audit.statements.size and every at, statement in audit.statements {
+      rules.is_result_of(audit, statement, result[at])
+        and rules.is_sound(audit, statement, result[at])
+    }
+  }
+
   // One case serves every statement, so that years of benchmarks aren't copied for each.
   var case = Case {
     title: audit.title,
@@ -144,12 +254,27 @@ fn recalculate_each(audit: Audit) -> List<Recalculation> {
   }
 
   var results = List<Recalculation>()
-  for statement in audit.statements {
+  for at, statement in audit.statements {
+    invariant case.title == audit.title
+      and case.other_land == audit.other_land
+      and identical(case.benchmarks, audit.benchmarks)
+    invariant identical(case.agreement, Agreement {
+      ..audit.agreement,
+      minimum_payment: case.agreement.minimum_payment,
+    })
+
+    invariant results.size == at and every i in 0..at {
+      rules.case_of(audit, audit.statements[i]).is_complete()
+        and rules.is_result_of(audit, audit.statements[i], results[i])
+        and rules.is_sound(audit, audit.statements[i], results[i])
+    }
+
     case.company_royalty = statement.company_royalty.checked_add(statement.company_recouped)
       else fail AuditProblem.statement_too_large(statement.period())
     case.agreement.minimum_payment = statement.minimum(audit.agreement)
     case.sales = statement.sales
     case.costs = statement.costs
+    prove identical(case, rules.case_of(audit, statement))
     result = royalty.recalculate(case) catch e {
       match e {
         Problem(problem) => fail AuditProblem.statement_refused(statement.period(), problem)
@@ -164,6 +289,12 @@ fn recalculate_each(audit: Audit) -> List<Recalculation> {
 }
 
 fn after_recouping(take alone: Recalculation, theirs: Amount, ours: Amount) -> Finding {
+  proved require ours <= alone.owed
+  claim identical(result.alone, old alone) and result.recouped == ours
+  claim rules.is_net_of_recouping(result, theirs)
+  claim result.differences.sum(line => line.amount.units)
+    == theirs.units + (old alone).differences.sum(line => line.amount.units) - ours.units
+
   var differences = List<Difference>()
   if theirs > 0 {
     differences.push(Difference { reason: :company_recouped(theirs), amount: theirs })

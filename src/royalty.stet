@@ -42,7 +42,7 @@ spec fn Recalculation.confirms(self, case: Case) -> Bool {
 spec fn Recalculation.is_topped_up(self) -> Bool { @owed > @totals.royalty() }
 
 // Whether nothing in the case is missing, ambiguous or contradictory.
-spec fn Case.is_complete(self) -> Bool {
+pub spec fn Case.is_complete(self) -> Bool {
   @is_unambiguous()
     and @has_consistent_costs()
     and @sales.all(sale => sale.can_be_valued(@agreement, @other_land, @benchmarks))
@@ -71,7 +71,7 @@ spec fn Case.is_unambiguous(self) -> Bool {
 }
 
 // Whether what the problem says is true of the case.
-spec fn Case.has(self, problem: Problem) -> Bool {
+pub spec fn Case.has(self, problem: Problem) -> Bool {
   match problem {
     :area_listed_twice(area) => @agreement.land.has(area) and @other_land.has(area)
     :sale_listed_twice(id) => any i in 0..@sales.size {
@@ -98,7 +98,7 @@ spec fn Case.has(self, problem: Problem) -> Bool {
 
 // Whether the sales and the costs each come to at most 92 million billion, and no sale's quantity
 // is over 922 trillion.
-spec fn Case.fits(self) -> Bool {
+pub spec fn Case.fits(self) -> Bool {
   @sales.all(sale => sale.whole_units() <= Int.max_value())
     and @sales.sum(sale => sale.peak_cents(@benchmarks)) <= Int.max_value()
     and costs.claimed_total(@costs) <= Int.max_value()
@@ -149,6 +149,11 @@ pub fn recalculate(case: Case) -> Recalculation fails Problem | TooLarge {
   // Nothing else lowers what's owed, and the minimum holds.
   claim if succeeds {
     result.owed == max(result.totals.royalty(), terms.minimum_payment)
+  }
+
+  // So it's never more than the sales are worth, unless the minimum is.
+  claim if succeeds {
+    result.totals.royalty().units <= case.sales.sum(sale => sale.peak_cents(case.benchmarks))
   }
 
   // The differences add up exactly to the gap.
