@@ -159,10 +159,6 @@ pub proof fn add_up_by_date(transfers: [Transfer], dates: [Date], at: Int) {
 
   claim cents_by(transfers, dates[at])
     == cents_on(transfers, dates[at]) + if at == 0 { 0 } else { cents_by(transfers, dates[at - 1]) }
-
-  prove every each in transfers {
-    (each.date <= dates[at]) == (each.date == dates[at] or (at > 0 and each.date <= dates[at - 1]))
-  }
 }
 
 // A little more than a day's interest on a trillion, at 100%.

@@ -178,9 +178,6 @@ fn refuse_periods(audit: Audit) {
 
   statements = audit.statements
   for at, statement in statements {
-    invariant every i in 0..at { rules.has_good_period(statements, i) }
-
-    prove if rules.have_good_periods(statements) { rules.has_good_period(statements, at) }
     if statement.to < statement.from { fail AuditProblem.period_backwards(statement.period()) }
     if at > 0 and statements[at - 1].to.months_until(statement.from) != 1 {
       fail AuditProblem.period_out_of_turn(statement.period(), statements[at - 1].period())

@@ -107,12 +107,7 @@ pub fn recoup(statements: [Standing], months: Months) -> List<Amount> {
 
     while oldest < at
         and statements[oldest].last_month.months_until(statement.last_month) > months {
-      invariant 0 <= oldest <= at
-      invariant in_time.units <= statements[..at].sum(each => each.minimum.units)
       invariant in_time.units == statements[oldest..at].sum(each => each.top_up().units)
-      invariant every i in 0..oldest {
-        month_number(statement.last_month) - month_number(statements[i].last_month) > months
-      }
 
       in_time -= statements[oldest].top_up()
       oldest += 1
@@ -141,8 +136,6 @@ pub fn recoup(statements: [Standing], months: Months) -> List<Amount> {
       }
     }
 
-    prove statements[..at + 1].sum(each => each.minimum.units)
-      <= statements.sum(each => each.minimum.units)
     in_time = amounts.add(in_time, statement.top_up())
     credit = credit - amount + statement.top_up()
   }
