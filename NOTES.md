@@ -62,7 +62,10 @@
 - The account has one row for each date, with that date's charges and payments added up. A row's
   days, rate and interest are for the time since the row above. Interest is rounded at every row,
   even one for a payment of nothing or a rate that's the same as the last.
-- A rate that starts after `as_at` has no row and no effect. A payment may come before the first rate.
+- A rate that starts after `as_at` has no row and no effect. A payment may come before the first
+  rate, and a row with no rate shows "-".
 - An audit is too large if a statement is, or if any of these is above about 92 million billion: a
-  company's figure plus what it recouped, the total royalty, interest or payments, or the balance on
-  any date.
+  company's figure plus what it recouped, the total royalty, interest or payments, the daily
+  interest, or the balance on any date.
+- A mistake in an audit's agreement that would refuse any case is given with the first statement's
+  period.

@@ -27,6 +27,9 @@ The [whole report](examples/red-range.txt) goes on to show the workings. The com
 the case has a mistake, 2 if the arguments are wrong or the file can't be read, and 3 if the report
 couldn't be written.
 
+For a dispute over several statements, an [audit](#auditing-several-statements) adds recouping,
+payments and interest, and works out the demand.
+
 ## Terms to check against your agreement
 Agreements differ on each of these, so check them before you rely on a figure. [NOTES.md](NOTES.md)
 has the smaller rules.
@@ -36,8 +39,8 @@ has the smaller rules.
 - **Deductions are spread over the sales by value,** which matters when sales have different rates.
 - **A whole mine's cost is shared by value.** The land bears its share of the value of the mine's
   sales, since tonnes of one product and ounces of another can't be added.
-- **The minimum payment is a floor for one statement.** Neither a top-up nor an unused deduction
-  carries forward.
+- **The minimum payment is a floor for one statement.** An unused deduction never carries forward,
+  and a top-up does only in an audit that has `recoup_months`.
 - **There are no credit notes.** A negative sale or cost is refused, so enter the final figures of
   the one that it corrects.
 - **A correct top-up to the minimum is listed,** as two lines that cancel: the company's and ours.
@@ -95,10 +98,62 @@ line's amount is what it adds after those above it. Another order would give the
 A named category has one line for all that belongs to other land. That includes each cost that served
 only other land, even if no other land is listed or it sold nothing.
 
+## Auditing several statements
+    tmp/main --audit examples/audit.json
+
+```
+Red Range mine, January to September 2025
+As at               2026-10-30
+Total royalty owed    8,500.00
+Total interest          126.63
+Total paid            7,540.00
+Balance               1,086.63
+Of which interest        86.63
+Daily interest            0.33
+```
+
+The [whole report](examples/audit.txt) goes on with a row for each statement, the account, and each
+statement's usual report. The exit codes are the same as for a case.
+
+An audit is one JSON file. Start from [the example](examples/audit.json). Months are written 2026-07,
+and dates 2026-07-31.
+
+| Field | What it holds |
+|-|-|
+| `title`, `agreement`, `other_land`, `benchmarks` | The same as in a case. |
+| `statements` | One or more, oldest first. Each has its period's first and last months (`from`, `to`), a `due` date, and `company_royalty`, `sales` and `costs` as a case does. Different statements may repeat a sale id. |
+| `statements[].minimum_payment` | Optional. It replaces the agreement's. |
+| `statements[].company_recouped` | Optional. What the company took off before stating its figure. |
+| `recoup_months` | How many months a top-up can be recouped for. It's 0 if left out. |
+| `payments` | Each a `date` and an `amount`, in any order. |
+| `interest` | Yearly rates, each a `percent` that applies `from` a date, in rising order of date. |
+| `as_at` | The date of our demand. |
+
+**Recouping.** Each statement is first recalculated alone. Our top-up to its minimum, paid or not,
+becomes a credit. A later statement may use that credit if its period ends at most `recoup_months`
+after the top-up's period ends. It recoups all that it can, oldest credit first, but only out of
+royalty above its own minimum. Its bridge starts by adding back what the company recouped, and ends by
+taking off what we recoup. An audit knows of no top-up before its first statement, so start it early
+enough to include any that the company recouped.
+
+**The account.** Each amount owed is charged on its due date. The account's dates are due dates,
+payment dates, starts of rates, and `as_at`, where it stops. From each date to the next, interest is
+the unpaid royalty × the earlier date's rate × days / 365, also in leap years, to the nearest cent,
+with halves going up. A payment clears unpaid interest first, and then royalty. Any excess earns
+nothing, and meets later charges. Daily interest is one day's, at the rate on `as_at`.
+
+**Refusals.** The whole audit is refused, with the period or date at fault where there's one, if:
+- a statement would be refused alone, or has a sale outside its period;
+- a period ends before it starts, or doesn't start the month after the previous one ends;
+- a due date or a payment is after `as_at`;
+- the rates' dates don't rise, or no rate has started by the earliest due date; or
+- a total is too large.
+
 ## As a library
 Add this folder to your project with `stet add DIR council/royalty`, and call `recalculate`. It reads
 no files, and either returns a `Recalculation` or fails with a `Problem` or `TooLarge`.
-[royalty.stet](royalty.stet) lists all that you can use.
+For an `Audit`, call `examine`, which returns its `Findings` or fails with an `AuditProblem` or
+`TooLarge`. [royalty.stet](royalty.stet) lists all that you can use.
 
 ```stet
 import io
@@ -148,19 +203,44 @@ fn main() {
   with a top-up has only the two lines for that. "Correct" means to the cent, rounded and with its
   deductions spread as ours are (see the terms above).
 
-**Where the proofs stop.** They go from a `Case` to a `Recalculation`. They show that the code follows
-our reading of the brief, and can't show that a real agreement reads the same way, or that what was
-entered is true.
+**Proved,** for every audit that `examine` is given:
+- It refuses one that has any of the first four faults under "Refusals". Any reason that it gives is
+  true of the audit, apart from a total's being too large, which is only tested.
+- It gives findings for any other, so long as no statement is too large alone, all the sales (counted
+  as for a case's limit) and minimums together come to at most a trillion, no interest rate is over
+  100%, and the payments come to at most about 92 million billion. Larger audits are only tested.
+- It always ends, and doesn't crash unless the machine runs out of memory.
 
-**Only tested:** reading the file, the printed report, the wording of reasons and refusals, the exit
+**Proved,** whenever it gives findings:
+- Each statement starts from just what `recalculate` gives for it, with its own minimum and with the
+  company's recouping added back.
+- No top-up is recouped twice or too late: no run of statements recoups more than the top-ups that
+  are in time for it. And each statement recoups all that it can: it either comes down to its
+  minimum, or ends a run that has used all of those top-ups.
+- Every statement still owes its minimum. Its bridge is the single case's, with a line at each end
+  for any recouping, and adds up exactly.
+- The account has just the dates above. Each date's days, rate, interest, charges, payments and
+  balance follow the rules above, and so do the totals and the daily interest.
+- The balance is exactly royalty owed, plus interest, less payments.
+- Only overdue royalty earns interest. The sum that earns it is never more than the royalty that had
+  fallen due, and grows only by a charge, so interest never earns any. A company that had paid all
+  that it owed by each due date is charged none.
+
+**Where the proofs stop.** They go from a `Case` to a `Recalculation`, and from an `Audit` to its
+`Findings`. They show that the code follows our reading of the brief, and can't show that a real
+agreement reads the same way, or that what was entered is true.
+
+**Only tested:** reading the file, the printed reports, the wording of reasons and refusals, the exit
 codes, the order of the cost categories, that each line's amount has the sign that its reason
 suggests, and that what a line says of a cost is true of the case. The printed totals, costs and
 bridge amounts are checked on generated cases, and a script adds up the printed bridge for 100,000
-sales.
+sales. Another checks the printed account of 120,000 statements.
 
 In case a claim misstates a rule, the workings, the amount owed and each line of the bridge are also
 compared with a separate model. Its generated cases have several products, months, areas and rate
-scales, and both kinds of cap.
+scales, and both kinds of cap. Recouping is compared with a model that keeps each credit apart, and
+the account with one that goes through the calendar a day at a time.
 
-**Checked at run time,** as a case is read or built: the range of each number, the order of each rate
-scale, and that each sale has a source.
+**Checked at run time,** as a case or an audit is read or built: the range of each number, the order
+of each rate scale, that each date exists, that each sale has a source, and that an audit has a
+statement.
