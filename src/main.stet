@@ -19,25 +19,27 @@ Options is cli.Cli { case as "CASE" }
 fn main() -> u8 {
   options = cli.read<Options>("royalty") catch e { return cli.report(e) }
   source = io.read(options.case.path()) catch e { return stop(2, "{e}") }
-  text = (if options.audit { report_on_audit(source) } else { report_on_case(source) }) catch e {
-    return stop(1, "{e}")
-  }
+  if options.audit { return run_audit(source) }
 
-  io.write_stdout(text) catch e { return stop(3, "the report is incomplete: {e}") }
+  // A misspelled name is refused, since skipping one could drop a cap.
+  case = json.decode_strict<Case>(source) catch e { return stop(1, "{e}") }
+  result = royalty.recalculate(case) catch e { return stop(1, "{e}") }
+
+  io.write_stdout(report.write(case, result)) catch e { return report_lost(e) }
 
   0
 }
 
-// A misspelled name is refused, since skipping one could drop a cap.
-fn report_on_case(source: [u8]) -> Text {
-  case = json.decode_strict<Case>(source)
-  report.write(case, royalty.recalculate(case))
+fn run_audit(source: [u8]) -> u8 {
+  given = audit_file.read(source) catch e { return stop(1, "{e}") }
+  findings = audit.examine(given) catch e { return stop(1, "{e}") }
+
+  io.write_stdout(report.write_audit(given, findings)) catch e { return report_lost(e) }
+
+  0
 }
 
-fn report_on_audit(source: [u8]) -> Text {
-  given = audit_file.read(source)
-  report.write_audit(given, audit.examine(given))
-}
+fn report_lost(error: io.Error) -> u8 { stop(3, "the report is incomplete: {error}") }
 
 fn stop(exit_code: u8, message: Str) -> u8 {
   io.report(exit_code, "royalty: {system.unquoted_line(message)}")
