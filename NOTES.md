@@ -1,16 +1,19 @@
 # Notes
 
 ## Open questions
-1. **Should an audit refuse a due date that's before its period ends?** It isn't among the refusals
-   that were asked for, and some agreements are paid in advance, so we accept it. But a due date
-   that's typed with the year before then adds a year's interest to the demand.
+1. **Should a quality discount ever take a related company's sale below its benchmark?** A discount
+   is meant to lower the price at which any sale is valued, but rule 1 forbids going below the
+   benchmark. We keep rule 1: the discount comes off the invoiced price, and the benchmark stays the
+   floor. Otherwise the company could set its own value by giving a discount to itself. But a related
+   shipment that really was wet or below grade is then valued as if it met the benchmark's grade.
 
 ## Rules that must always hold
-1. A sale to a related company is never valued below its benchmark.
+1. A sale to a related company is never valued below its benchmark, whatever its discount.
 2. We're paid on all the production from our land, and on nobody else's.
 3. Only deductions named in the agreement reduce the royalty, and never by more than their caps.
-   Recouping isn't a deduction: it gives back a top-up that we were already owed.
-4. A higher price never gets a lower rate.
+   Recouping isn't a deduction: it gives back a top-up that we were already owed. Nor is a sale's
+   discount: it's a part of the price that the buyer never paid.
+4. A sale that's valued at a higher price never gets a lower rate.
 5. We're never owed less than the minimum payment, even after recouping.
 6. The listed differences add up exactly to the gap between the company's figure and ours.
 7. The land bears only its share of a whole mine's cost, and the company gets every deduction that
@@ -24,6 +27,8 @@
 12. No top-up is recouped twice or too late.
 13. An audit's balance is exactly royalty owed, plus interest, less payments.
 14. Only overdue royalty earns interest. Interest never does.
+15. A company that applied a discount rightly gets no line in the bridge for it.
+16. No statement in an audit falls due before the last day of its period.
 
 ## Other rules
 - A sale's value is rounded up to the cent, so that rounding can't take it below its benchmark. A
@@ -35,7 +40,13 @@
   its top-up.
 - Mistakes in the landowners' favour are corrected too. A correction is listed even if it moves the
   royalty by nothing.
-- An arm's-length sale keeps its price, even below the benchmark.
+- An arm's-length sale keeps its price less its discount, even below the benchmark.
+- The bridge says that a sale was "sold to a related company at" a price only if the company used the
+  invoiced price less the discount, and that's the price it gives. For any other price, even the one
+  before the discount, it says what the price should be.
+- A related sale's discount has its line under the table of sales even if the benchmark overrides it.
+  A discount of 0 has no line.
+- A discount above its price is refused even if the sale is from other land, or has a benchmark.
 - A related sale from other land is also revalued, and needs a benchmark, since it affects the land's
   share of the mine's costs.
 - The company is never allowed more of a cost than it claimed, and deductions stop at the value of
