@@ -145,7 +145,7 @@ nothing, and meets later charges. Daily interest is one day's, at the rate on `a
 **Refusals.** The whole audit is refused, with the period or date at fault where there's one, if:
 - a statement would be refused alone, or has a sale outside its period;
 - a period ends before it starts, or doesn't start the month after the previous one ends;
-- a due date or a payment is after `as_at`;
+- a due date is before the last day of its period, or a due date or a payment is after `as_at`;
 - the rates' dates don't rise, or no rate has started by the earliest due date; or
 - a total is too large.
 

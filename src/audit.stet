@@ -114,6 +114,13 @@ pub fn examine(audit: Audit) -> Findings fails AuditProblem | TooLarge {
         - audit.payments.sum(payment => payment.amount.units)
   }
 
+  // Royalty is never overdue on a sale that hasn't been made, even at the very end of its month.
+  claim if succeeds {
+    every statement in audit.statements {
+      every sale in statement.sales { sale.month.last_day() <= statement.due }
+    }
+  }
+
   // Only overdue royalty earns interest.
   claim if succeeds {
     rules.books_of(audit, result.statements).earn_only_on_royalty(result.account.entries)
@@ -198,6 +205,10 @@ fn refuse_dates(audit: Audit) {
   for statement in audit.statements {
     if statement.due > audit.as_at {
       fail AuditProblem.due_too_late(statement.period(), statement.due, audit.as_at)
+    }
+
+    if statement.due < statement.to.last_day() {
+      fail AuditProblem.due_too_early(statement.period(), statement.due)
     }
   }
 

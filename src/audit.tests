@@ -160,6 +160,38 @@ test "a due date or a payment after the demand is refused" {
     == "the statement for 2025-07 to 2025-09 is due on 2025-10-30, which is after as_at, 2025-10-29"
 }
 
+test "a due date before the last day of its period is refused" {
+  var audit = base_audit()
+  due = each("2025-06-29", "2025-04-01", "2025-03-31", "2024-07-30")
+  audit.statements[1].due = date(due)
+  expect refusal(audit)
+    == "the statement for 2025-04 to 2025-06 is due on {due}, "
+      + "which is before the last day of that period"
+}
+
+test "a due date may be that last day, however long the month is" {
+  (to, too_early, last_day) = each(
+    ("2025-09", "2025-09-29", "2025-09-30"),
+    ("2025-12", "2025-12-30", "2025-12-31"),
+    ("2026-02", "2026-02-27", "2026-02-28"),
+    ("2028-02", "2028-02-28", "2028-02-29"),
+    ("9999-12", "9999-12-30", "9999-12-31"),
+  )
+
+  var audit = Audit { ..base_audit(), as_at: date(last_day), payments: [] }
+  audit.statements[2].to = month(to)
+  audit.statements[2].due = date(last_day)
+  expect examine(audit).owed() == [2000, 3000, 5000]
+
+  audit.statements[2].due = date(too_early)
+  expect examine(audit) fails AuditProblem.due_too_early(_, _)
+}
+
+test "a payment may come before its period has begun" {
+  found = examine(Audit { ..base_audit(), payments: [payment("2024-12-01", 10_000)] })
+  expect found.demand() == (0, 0, 0)
+}
+
 test "rates whose dates don't rise are refused, even after the demand" {
   var audit = base_audit()
   second = each("2027-01-01", "2026-12-31")

@@ -54,6 +54,7 @@ pub spec fn has_good_dates(audit: Audit) -> Bool {
     and audit.interest.size > 0
     and every statement in audit.statements {
       audit.interest[0].from <= statement.due <= audit.as_at
+        and statement.to.last_day() <= statement.due
     }
     and every payment in audit.payments { payment.date <= audit.as_at }
 }
@@ -109,6 +110,8 @@ pub spec fn has(audit: Audit, problem: AuditProblem) -> Bool {
       and any at in 1..statements.size {
         statements[at].period() == period and statements[at - 1].period() == previous
       }
+    :due_too_early(period, due) => due < period.to.last_day()
+      and any each in statements { each.period() == period and each.due == due }
     :due_too_late(period, due, as_at) => due > as_at
       and as_at == audit.as_at
       and any each in statements { each.period() == period and each.due == due }

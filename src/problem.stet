@@ -56,6 +56,7 @@ pub type AuditProblem =
   | sale_outside_period(period: Period, sale: Text, month: YearMonth)
   | period_backwards(period: Period)
   | period_out_of_turn(period: Period, previous: Period)
+  | due_too_early(period: Period, due: Date)
   | due_too_late(period: Period, due: Date, as_at: Date)
   | payment_too_late(date: Date, as_at: Date)
   | rate_out_of_turn(from: Date, previous: Date)
@@ -72,6 +73,8 @@ pub AuditProblem is Shown {
       :period_backwards(period) => "the period {period} ends before it starts"
       :period_out_of_turn(period, previous) =>
         "the period {period} doesn't start the month after the previous one, {previous}"
+      :due_too_early(period, due) =>
+        "the statement for {period} is due on {due}, which is before the last day of that period"
       :due_too_late(period, due, as_at) =>
         "the statement for {period} is due on {due}, which is after as_at, {as_at}"
       :payment_too_late(date, as_at) => "the payment on {date} is after as_at, {as_at}"
