@@ -17,6 +17,7 @@ pub type Reason =
   | company_top_up(workings: Amount)
   | not_reported(sale: Text, actual: Quantity)
   | land_quantity(sale: Text, reported: Quantity, actual: Quantity)
+  // The invoiced price is the one after any discount, here and below.
   | related_price(sale: Text, invoiced: Price, benchmark: Price)
   // The company used a price of its own, which is neither the invoiced one nor the right one.
   | price(sale: Text, used: Price, fair: Price)
@@ -214,7 +215,7 @@ fn Bridge.correct_sale(edit self, valued: ValuedSale) {
       // Neither half-corrected sale takes the total past its peak.
       prove isolated.value.units <= peak_of(valued) and revalued.value == ours.value
       @rework(:land_quantity(id, theirs.quantity, ours.quantity), theirs, isolated)
-      if theirs.price == valued.sale.price {
+      if theirs.price == valued.sale.net_price() {
         @rework(:related_price(id, theirs.price, ours.price), isolated, revalued)
       } else {
         @rework(:price(id, theirs.price, ours.price), isolated, revalued)

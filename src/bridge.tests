@@ -86,3 +86,21 @@ test "a price that's neither the invoice's nor the benchmark is put down to its 
   expect lines(case_of([valued_at(sold, 120)], company_royalty: 60))
     == [(:price("S1", 120, 100), -10)]
 }
+
+test "a related sale that's discounted below its benchmark is said to be sold at what was paid" {
+  related = Sale { ..sale(10, price: 110), is_related: true, discount: 20 }
+  sold = each(reported_as(related, 10, percent: 5), valued_at(related, 90))
+  expect lines(case_of([sold], company_royalty: 45)) == [(:related_price("S1", 90, 100), 5)]
+}
+
+test "a company that forgot a discount isn't said to have sold at the price before it" {
+  related = Sale { ..sale(10, price: 110), is_related: true, discount: 20 }
+  sold = valued_at(each(related, Sale { ..related, discount: 10, is_related: false }), 110)
+  expect lines(case_of([sold], company_royalty: 55)) == [(:price("S1", 110, 100), -5)]
+}
+
+test "a discount that was applied rightly has no line, whether or not the price is given" {
+  sold = Sale { ..sale(10, price: 110), is_related: each(false, true), discount: 10 }
+  told = each(reported_as(sold, 10, percent: 5), valued_at(sold, 100))
+  expect lines(case_of([told], company_royalty: 50)) == []
+}

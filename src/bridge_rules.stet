@@ -44,9 +44,13 @@ spec fn excess(claimed: Amount, due: Amount) -> Amount {
   if claimed > due { claimed - due } else { 0 }
 }
 
-// The invoiced price is only ever wrong for being below a related company's benchmark.
+// The price that was paid is only ever wrong for being below a related company's benchmark.
 spec fn mispriced(sale: Sale, used: Price, fair: Price) -> Reason {
-  if used == sale.price { :related_price(sale.id, used, fair) } else { :price(sale.id, used, fair) }
+  if used == sale.paid() {
+    :related_price(sale.id, used, fair)
+  } else {
+    :price(sale.id, used, fair)
+  }
 }
 
 // A sale that only one side counts is one mistake. Otherwise each figure that's wrong is one.

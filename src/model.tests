@@ -300,6 +300,14 @@ test "giving ore to a related company pays the same as selling it at the benchma
     == Story { ..story, deals: sold, minimum: 0 }.owed()
 }
 
+test "a discount gives the same figure and bridge as taking it off by hand" (story: Story) {
+  by_hand = Story { ..story, deals: story.deals.map(deal => Deal { ..deal, discount: none }) }
+  entered = recalculate(story.to_case())
+  expected = recalculate(by_hand.to_case())
+  expect (entered.totals, entered.owed, entered.differences)
+    == (expected.totals, expected.owed, expected.differences)
+}
+
 test "each difference moves the royalty the way that its reason says" (story: Story) {
   for line in recalculate(story.to_case()).differences {
     expect match line.reason {
@@ -360,12 +368,13 @@ test "what the bridge says of a cost is true" (story: Story) {
 }
 
 test "figures of any size are either worked out or refused" (
-  deals: [(Quantity, Quantity, Price, Reported?)],
+  deals: [(Quantity, Quantity, Price, Price?, Reported?)],
   bills: [(Kind, Amount, Amount?, Bool)],
   stated: Amount,
 ) {
-  sold = deals.map(((ours, theirs, price, reported)) => Sale {
-    ..sale(0, price),
+  sold = deals.map(((ours, theirs, one, other, reported)) => Sale {
+    ..sale(0, price: max(one, other else 0)),
+    discount: min(one, other else 0),
     sources: [Source { area: "east", quantity: ours }, Source { area: "other", quantity: theirs }],
     reported,
   })

@@ -1,5 +1,5 @@
 import time { Date, YearMonth }
-import ./amounts { TooLarge }
+import ./amounts { Price, TooLarge }
 import ./names { quoted }
 
 // Why a case was refused. In each of these, a guess could give a wrong figure unnoticed.
@@ -7,6 +7,7 @@ pub type Problem =
   | unknown_area(sale: Text, area: Text)
   | no_benchmark(sale: Text, product: Text, month: YearMonth)
   | no_rates(sale: Text, product: Text)
+  | discount_over_price(sale: Text, discount: Price, price: Price)
   | area_listed_twice(area: Text)
   | sale_listed_twice(sale: Text)
   | whole_mine_and_other_land(category: Text)
@@ -25,6 +26,9 @@ pub Problem is Shown {
         "sale {sale} is to a related company, and \"{product}\" has no benchmark for {month}"
       :no_rates(sale, product) =>
         "sale {sale} comes from the land, and the agreement has no rates for \"{product}\""
+      :discount_over_price(sale, discount, price) =>
+        "sale {sale} has a discount of {discount.text().without_trailing_zeros()}, "
+          + "which is above its price of {price.text().without_trailing_zeros()}"
       :area_listed_twice(area) => "\"{area}\" is in both agreement.land and other_land"
       :sale_listed_twice(sale) => "sale {sale} is listed twice"
       :whole_mine_and_other_land(category) =>

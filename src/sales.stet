@@ -2,7 +2,7 @@
 import json { Json }
 import time { YearMonth }
 import ./agreement { Agreement }
-import ./amounts { Amount, Percent, Price, Quantity, TooLarge }
+import ./amounts { Amount, Percent, PerUnit, Price, Quantity, TooLarge }
 import ./problem { Problem }
 
 // One of the mine's sales, whichever land it came from.
@@ -13,6 +13,8 @@ pub data Sale is Json {
   // This has no default, so that a related sale can't escape its benchmark by an omission.
   is_related: Bool,
   price: Price,
+  // What the invoice then takes off the price of each unit, such as for being wet or below grade.
+  discount: Price = 0,
   // Together, these are all that was sold.
   sources: Sources,
   // This is none if the company's statement leaves the sale out.
@@ -26,7 +28,8 @@ pub data Source { area: Text, quantity: Quantity }
 pub data Reported {
   quantity: Quantity,
   percent: Percent,
-  // The price at which it valued the sale. This is none if it used the invoiced one.
+  // The price at which it valued the sale, with no discount still to come off. This is none if it
+  // used the invoiced price less the discount.
   price: Price? = none,
 }
 
@@ -36,20 +39,25 @@ pub type Benchmarks = Map<Text, Map<YearMonth, Price>>
 // All that was sold, in ten-thousandths of a unit.
 pub spec fn Sale.whole_units(self) -> Int { @sources.sum(source => source.quantity.units) }
 
+// What the buyer paid for one unit. A sale whose discount is above its price is never valued.
+pub spec fn Sale.paid(self) -> Price {
+  if @discount <= @price { @price - @discount } else { 0 }
+}
+
 pub spec fn Sale.benchmark(self, benchmarks: Benchmarks) -> Price? {
   if benchmarks.get(@product) is some(prices) { prices.get(@month) } else { none }
 }
 
-// The value of the whole sale, at its invoiced price or a related company's higher benchmark.
+// The value of the whole sale, at the price that was paid or a related company's higher benchmark.
 pub spec fn Sale.whole_cents(self, benchmarks: Benchmarks) -> Int {
   floor: Price = if @is_related { @benchmark(benchmarks) else 0 } else { 0 }
-  amounts.worth_cents(@whole_units(), max(@price, floor))
+  amounts.worth_cents(@whole_units(), max(@paid(), floor))
 }
 
 // The value at the company's price of what it reported, or of all that was sold if that's more.
 pub spec fn Sale.reported_cents(self) -> Int {
   reported = @reported else return 0
-  amounts.worth_cents(max(reported.quantity.units, @whole_units()), reported.price else @price)
+  amounts.worth_cents(max(reported.quantity.units, @whole_units()), reported.price else @paid())
 }
 
 spec fn Sale.draws_on(self, land: [Text]) -> Bool {
@@ -64,6 +72,7 @@ pub spec fn Sale.can_be_valued(
   benchmarks: Benchmarks,
 ) -> Bool {
   @sources.all(source => terms.land.has(source.area) or other_land.has(source.area))
+    and @discount <= @price
     and (not @is_related or @benchmark(benchmarks) is not none)
     and (not @draws_on(terms.land) or terms.rates.has(@product))
 }
@@ -88,6 +97,8 @@ pub spec fn Sale.has(
       and @benchmark(benchmarks) is none
     :no_rates(id, product) =>
       id == @id and product == @product and @draws_on(terms.land) and not terms.rates.has(product)
+    :discount_over_price(id, discount, price) =>
+      id == @id and discount == @discount and price == @price and discount > price
     else => false
   }
 }
@@ -154,18 +165,18 @@ pub spec fn ValuedSale.quotes_company(self) -> Bool {
   theirs = @as_reported else return reported.quantity == 0
   theirs.quantity == reported.quantity
     and theirs.quantity > 0
-    and theirs.price == (reported.price else @sale.price)
+    and theirs.price == (reported.price else @sale.paid())
     and theirs.percent == reported.percent
 }
 
-// Whether the price is the invoiced one, or else a related company's higher benchmark.
+// Whether the price is the one that was paid, or else a related company's higher benchmark.
 pub spec fn ValuedSale.is_fairly_priced(self, benchmarks: Benchmarks) -> Bool {
   working = @on_land else return true
-  if not @sale.is_related { return working.price == @sale.price }
+  if not @sale.is_related { return working.price == @sale.paid() }
 
   benchmarks.get(@sale.product) is some(prices)
     and prices.get(@sale.month) is some(benchmark)
-    and working.price == max(@sale.price, benchmark)
+    and working.price == max(@sale.paid(), benchmark)
 }
 
 // Whether the quantity that's paid on is exactly what came from the land.
@@ -215,6 +226,10 @@ pub fn value_sale(
     }
   }
 
+  if sale.discount > sale.price {
+    fail Problem.discount_over_price(sale.id, sale.discount, sale.price)
+  }
+
   price = fair_price(sale, benchmarks)
   whole_value = amounts.value_of(quantity_from(sale.sources, _ => true), price)
   quantity = quantity_from(sale.sources, area => terms.land.has(area))
@@ -233,18 +248,22 @@ pub fn value_sale(
   }
 }
 
+// This is negative only for a sale that's refused.
+pub fn Sale.net_price(self) -> PerUnit { @price - @discount }
+
 fn Sale.as_reported(self) -> Working? {
   reported = try @reported
   if reported.quantity == 0 { return none }
-  Working(reported.quantity, reported.price else @price, reported.percent)
+  Working(reported.quantity, reported.price else @net_price(), reported.percent)
 }
 
+// The discount comes off first, so that it can't take a related sale below its benchmark.
 fn fair_price(sale: Sale, benchmarks: Benchmarks) -> Price {
-  if not sale.is_related { return sale.price }
+  if not sale.is_related { return sale.net_price() }
 
   benchmark = benchmarks.get(sale.product)?.get(sale.month)
     else fail Problem.no_benchmark(sale.id, sale.product, sale.month)
-  max(sale.price, benchmark)
+  max(sale.net_price(), benchmark)
 }
 
 fn quantity_from(sources: [Source], is_counted: pure fn(Str) -> Bool) -> Quantity {

@@ -33,6 +33,22 @@ test "an arm's-length sale keeps its price, and needs no benchmark" {
   expect valued(Sale { ..sale(10, price: 80), month: august }).land_value() == 800
 }
 
+test "a discount takes a related sale down as far as its benchmark, and no further" {
+  (discount, price) = each((Price(4), Price(106)), (10, 100), (10.0001, 100), (110, 100))
+  related = valued(Sale { ..sale(10, price: 110), is_related: true, discount })
+  expect related.on_land == Working(10, price, percent: 5)
+  expect related.whole_value == related.land_value()
+}
+
+test "a discount above the price is refused, whoever the buyer and whichever the land" {
+  sold = sale(10, price: 80, area: each("east", "other"))
+  expect valued(Sale {
+    ..sold,
+    is_related: each(false, true),
+    discount: 80.0001,
+  }) fails Problem.discount_over_price("S1", 80.0001, 80)
+}
+
 test "nothing is guessed for a missing area, benchmark or scale" {
   ore = sale(10, price: 80)
   expect valued(sale(10, price: 80, area: "East")) fails Problem.unknown_area("S1", "East")

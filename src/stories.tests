@@ -50,7 +50,10 @@ pub data Deal {
   product: Product,
   month: Month,
   lots: Lots,
+  // What the buyer paid, so that it's this which ties with a step or a benchmark. The invoice shows
+  // this plus the discount, and then the discount.
   price: Quote,
+  discount: Quote?,
   is_related: Bool,
   reported: (Tally, Points)?,
   // The price in the company's statement, if it's given.
@@ -108,12 +111,14 @@ fn Limit.to_cap(self) -> Cap {
 }
 
 fn Deal.to_sale(self) -> Sale {
+  discount = @discount?.fine() else 0
   Sale {
     id: "",
     month: @month.to_month(),
     product: @product.name,
     is_related: @is_related,
-    price: PerUnit.units(@price.fine()),
+    price: PerUnit.units(@price.fine() + discount),
+    discount: PerUnit.units(discount),
     sources: @lots.map(((area, fine)) => Source { area: area.name, quantity: Units.units(fine) }),
     reported: @reported.map(((quantity, points)) => {
       Reported {
