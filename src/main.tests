@@ -414,6 +414,27 @@ test "a discount counts in the value of the whole mine's sales" with scenarios {
   ])
 }
 
+test "only the land's sale has a line for its discount, in a case or an audit" with scenarios {
+  (source, command) =
+    each((wet_case(), "case.json"), (wet_mine(), "case.json"), (wet_audit(), "--audit case.json"))
+
+  with_case(source, () => {
+    expect run_command(command).stdout.lines().filter(line => line.contains("discount"))
+      == ["Sale S-1: invoiced at 110, less a discount of 4"]
+  })
+}
+
+test "discounts of 0 leave a report as it was" with scenarios {
+  (source, command, printed) = each(
+    (example, "case.json", example_report),
+    (example_audit, "--audit case.json", example_audit_report),
+  )
+
+  with_case(source.utf8_lossy().replace(`"sources"`, `"discount": 0, "sources"`), () => {
+    expect run_command(command) == CommandResult { stdout: printed.utf8_lossy() }
+  })
+}
+
 test "a discount that's above the price, negative or too fine is refused" with scenarios {
   (discount, message) = each(
     ("110.0001", "sale S-1 has a discount of 110.0001, which is above its price of 110"),

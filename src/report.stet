@@ -166,6 +166,21 @@ fn sales_table(sold: [ValuedSale]) -> Text {
   }
 
   section("Sales from the land", [:left, :left, :right, :right, :right, :right, :right], rows)
+    + discount_lines(sold)
+}
+
+// These tie the table's prices to the invoices. As in `section`, an id can't forge a line.
+fn discount_lines(sold: [ValuedSale]) -> Text {
+  var rows = List<List<Text>>()
+  for valued in sold {
+    sale = valued.sale
+    if valued.on_land is none or sale.discount == 0 { continue }
+    rows.push([
+      "Sale {sale.id}: invoiced at {price(sale.price)}, less a discount of {price(sale.discount)}",
+    ])
+  }
+
+  unicode.format_table(rows, [])
 }
 
 fn costs_table(categories: [Category]) -> Text {

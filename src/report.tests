@@ -1,5 +1,6 @@
 import json
 import ./sample_audits { base_audit, payment, year_audit }
+import ./sales { Sale }
 import ./samples { case_of, cost, date, sale }
 import ./stories { Story }
 
@@ -48,6 +49,30 @@ test "a name can't forge a line" {
   expect not report_on(case).contains("\nForged")
 }
 
+test "nor can a discounted sale's id" {
+  var case = case_of([Sale { ..sale(10, price: 100), discount: 4 }])
+  case.sales[0].id = "x\nForged"
+  expect not report_on(case).contains("\nForged")
+}
+
+test "under the table of sales, each of them that has a discount has a line" {
+  report = report_on(case_of([
+    Sale { ..sale(1, price: 1200.5), discount: 1000.0001 },
+    sale(1, price: 110),
+    Sale { ..sale(1, price: 110, area: "other"), discount: 16 },
+    Sale { ..sale(1, price: 110), discount: 20, is_related: true },
+  ]))
+
+  expect report.split_text("\n\n").list()[2].lines()[1..] == [
+    "Sale  Product  Quantity     Price   Value  Rate  Royalty",
+    "S1    ore             1  200.4999  200.50    5%    10.03",
+    "S2    ore             1       110  110.00    5%     5.50",
+    "S4    ore             1       100  100.00    5%     5.00",
+    "Sale S1: invoiced at 1,200.5, less a discount of 1,000.0001",
+    "Sale S4: invoiced at 110, less a discount of 20",
+  ]
+}
+
 // In the example, neither the minimum nor the overall cap makes any difference.
 test "the figures that are printed are those that were worked out" (story: Story) {
   case = story.to_case()
@@ -63,7 +88,10 @@ test "the figures that are printed are those that were worked out" (story: Story
   expect bridge == [Money(case.company_royalty)] + moves + [Money(result.owed)]
 
   totals = result.totals
-  expect sections[2][2..].sum(last_figure) == totals.gross_royalty
+  listed = result.sales.filter(valued => valued.on_land is not none).map(valued => valued.sale)
+  expect sections[2][2..2 + listed.size].sum(last_figure) == totals.gross_royalty
+  expect sections[2][2 + listed.size..].map(line => Text(line.cut(':').0))
+    == listed.filter(each => each.discount > 0).map(each => "Sale {each.id}")
   expect sections[3][2..].sum(last_figure) == result.deductions.before_overall_cap
   for at, category in result.deductions.categories {
     expect sections[3][2 + at].words().list()[1..].map(word => figure(word))

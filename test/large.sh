@@ -1,6 +1,6 @@
 #!/bin/sh
 # Runs the built program, $PROGRAM, on far more sales than a statement has. Each sale needs all three
-# corrections, and each comes with a cost in a category of its own.
+# corrections, has a discount, and comes with a cost in a category of its own.
 set -eu
 
 awk -v count="${SALES:-100000}" 'BEGIN {
@@ -10,7 +10,8 @@ awk -v count="${SALES:-100000}" 'BEGIN {
   print "\"benchmarks\": {\"ore\": {\"2026-07\": 100}}, \"sales\": ["
   for (i = 1; i <= count; i++) {
     print "{\"id\": \"S" i "\", \"month\": \"2026-07\", \"product\": \"ore\", \"is_related\": true,"
-    print "\"price\": 80, \"reported\": {\"quantity\": 5, \"percent\": 2}, \"sources\": ["
+    print "\"price\": 84, \"discount\": 4, \"reported\": {\"quantity\": 5, \"percent\": 2},"
+    print "\"sources\": ["
     print "{\"area\": \"east\", \"quantity\": 10}, {\"area\": \"other\", \"quantity\": 7}]}"
     if (i < count) print ","
   }
@@ -36,6 +37,9 @@ awk -v count="${SALES:-100000}" '
       exit 1
     }
   }' report
+
+lines=$(grep -c ': invoiced at 84, less a discount of 4$' report || true)
+[ "$lines" = "${SALES:-100000}" ] || { echo "$lines sales have a line for their discount"; exit 1; }
 
 code=0
 "$PROGRAM" case.json > /dev/full 2> error || code=$?
