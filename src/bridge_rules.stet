@@ -46,7 +46,7 @@ spec fn excess(claimed: Amount, due: Amount) -> Amount {
 
 // The price that was paid is only ever wrong for being below a related company's benchmark.
 spec fn mispriced(sale: Sale, used: Price, fair: Price) -> Reason {
-  if used == sale.paid() {
+  if used.units + sale.discount.units == sale.price.units {
     :related_price(sale.id, used, fair)
   } else {
     :price(sale.id, used, fair)
