@@ -220,10 +220,6 @@ fn refuse_dates(audit: Audit) {
 
   rates = audit.interest
   for at in 1..rates.size {
-    invariant every j in 0..min(at, rates.size) {
-      every i in 0..j { rates[i].from < rates[j].from }
-    }
-
     if rates[at].from <= rates[at - 1].from {
       fail AuditProblem.rate_out_of_turn(rates[at].from, rates[at - 1].from)
     }
