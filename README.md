@@ -36,6 +36,8 @@ has the smaller rules.
 - **Rates rise in steps.** The price at which a sale is valued picks one rate, which applies to all
   of that sale. Sliding and marginal scales, and rates set by a period's average price, aren't
   supported.
+- **A quality discount lowers the price, but not the benchmark.** It needn't be named in the agreement,
+  and has no cap but the price. A related company's sale is still valued at its benchmark or above.
 - **Deductions are spread over the sales by value,** which matters when sales have different rates.
 - **A whole mine's cost is shared by value.** The land bears its share of the value of the mine's
   sales, since tonnes of one product and ounces of another can't be added.
@@ -63,13 +65,14 @@ A case is one JSON file, for one statement. Start from [the example](examples/re
 | `other_land` | The mine's other areas, if it has any. |
 | `benchmarks` | Prices by product and month. Every sale to a related company needs one. |
 | `sales` | All of the mine's sales, each with an `id`, `month`, `product`, `is_related`, the invoiced `price` for one unit, and `sources`: the `quantity` that came from each `area`. |
+| `sales[].discount` | Optional. What the invoice takes off the price of each unit, such as for being wet or below grade. It may equal the price, but can't be above it or negative. |
 | `sales[].reported` | The `quantity` that the company counted as the land's, and the `percent` that it applied. Leave this out if the statement left the sale out. |
-| `sales[].reported.price` | The price at which the company valued the sale, if that wasn't the invoiced one. It may have used the benchmark itself, for instance. |
+| `sales[].reported.price` | The price at which the company valued the sale, if that wasn't the invoiced one less any discount. Nothing more comes off it. The company may have used the benchmark itself, for instance. |
 | `costs` | What the company deducted, each with a `category` and the amount `claimed`. |
 | `costs[].whole_mine_cost` | For a cost that served the whole mine, its full amount. |
 | `costs[].other_land_only` | `true` for a cost that served only other land, which then can't have a `whole_mine_cost`. A cost with neither is taken to be the land's alone. |
 
-Money has up to 2 decimal places, and prices, quantities and percents have up to 4.
+Money has up to 2 decimal places, and prices, discounts, quantities and percents have up to 4.
 
 Names have to match exactly. Two names *look alike* if they're the same once capitals, white space
 and invisible characters are ignored. Rather than guess what was meant, we refuse a case in which:
@@ -85,12 +88,16 @@ says "rail".
 
 ## How it's worked out
 1. Only the part of each sale that came from the agreement's land is counted.
-2. That's valued at the invoiced price, or at the benchmark if that's higher and the buyer is related.
+2. That's valued at the invoiced price less any discount, or at the benchmark if that's higher and the
+   buyer is related.
 3. The same price picks the sale's rate.
 4. A cost is deducted only if its category is named, and only for the land's share, which is nothing
    if it served only other land. Each category's cap applies to that share, and then the overall cap.
 5. Deductions take the same fraction off the royalty as they take off the value of the land's sales.
 6. What's owed is that royalty or the minimum payment, whichever is more.
+
+The report's table of sales shows the price from step 2. Under it, each of those sales that has a
+discount gets a line, such as "Sale S-1: invoiced at 110, less a discount of 4".
 
 The bridge redoes the company's own workings, and then corrects them one at a time: each sale's
 quantity, price and rate, then the costs, and then the minimum. Corrections affect each other, so a
@@ -174,20 +181,21 @@ fn main() {
 **Proved,** for every case that `recalculate` is given:
 - It gives a figure for any case that's complete and not too large. Complete means that each area is
   in just one list, no sale id is repeated, no names look alike in the four ways above, each related
-  sale has its benchmark, each product from the land has rates, and no cost of only other land has a
-  `whole_mine_cost`. Not too large means that no sale's quantity is over about 922 trillion, and that
-  the sales and the claimed costs each come to at most about 92 million billion. For that limit, take
-  all that was sold, or the company's quantity if that's more, at the higher of our price and the
-  company's.
+  sale has its benchmark, each product from the land has rates, no discount is above its price, and
+  no cost of only other land has a `whole_mine_cost`. Not too large means that no sale's quantity is
+  over about 922 trillion, and that the sales and the claimed costs each come to at most about 92
+  million billion. For that limit, take all that was sold, or the company's quantity if that's more,
+  at the higher of our price and the company's.
 - It refuses every incomplete case, and the reason that it gives is true of the case. Which
   characters are ignored when two names are compared is only tested.
 - It always ends, and doesn't crash unless the machine runs out of memory.
 
 **Proved,** whenever it gives a figure:
-- A sale to a related company is never valued below the benchmark for its product and month. That
-  holds for the land's part, and for the whole sale, whose value sets the land's share of costs.
+- A sale to a related company is never valued below the benchmark for its product and month,
+  whatever its discount. That holds for the land's part, and for the whole sale, whose value sets the
+  land's share of costs.
 - Each sale is paid on for exactly the quantity from the agreement's land, at the price in step 2 and
-  its product's rate for that price. A higher price never gets a lower rate.
+  its product's rate for that price. A higher price in step 2 never gets a lower rate.
 - The deductions are exactly those of step 4, up to the value of the land's sales. So the company
   gets all that it's due, but nothing that isn't named, nothing over a cap, nothing that served
   only other land, and no more of a whole mine's cost than the land's share, to the nearest cent.
@@ -199,6 +207,9 @@ fn main() {
 - Each mistake has its own line, with its reason, its figures, and the amount by which correcting it
   moves the royalty. The only other lines are for a top-up to the minimum.
   [src/bridge_rules.stet](src/bridge_rules.stet) says what counts as a mistake.
+- A company that used the invoiced price less the discount gets no line for that sale's price, unless
+  the buyer is related and paid less than the benchmark. This is proved for any case that's complete
+  and not too large.
 - The bridge is empty just when the statement is correct and needs no top-up. A correct statement
   with a top-up has only the two lines for that. "Correct" means to the cent, rounded and with its
   deductions spread as ours are (see the terms above).
@@ -222,6 +233,7 @@ fn main() {
 - The account has just the dates above. Each date's days, rate, interest, charges, payments and
   balance follow the rules above, and so do the totals and the daily interest.
 - The balance is exactly royalty owed, plus interest, less payments.
+- No statement falls due before the month of each of its sales has reached its last day.
 - Only overdue royalty earns interest. The sum that earns it is never more than the royalty that had
   fallen due, and grows only by a charge, so interest never earns any. A company that had paid all
   that it owed by each due date is charged none.
@@ -238,8 +250,8 @@ sales. Another checks the printed account of 120,000 statements.
 
 In case a claim misstates a rule, the workings, the amount owed and each line of the bridge are also
 compared with a separate model. Its generated cases have several products, months, areas and rate
-scales, and both kinds of cap. Recouping is compared with a model that keeps each credit apart, and
-the account with one that goes through the calendar a day at a time.
+scales, discounts, and both kinds of cap. Recouping is compared with a model that keeps each credit
+apart, and the account with one that goes through the calendar a day at a time.
 
 **Checked at run time,** as a case or an audit is read or built: the range of each number, the order
 of each rate scale, that each date exists, that each sale has a source, and that an audit has a
