@@ -179,68 +179,75 @@ fn main() {
 
 ## What's proved, and what's tested
 **Proved,** for every case that `recalculate` is given:
-- It gives a figure for any case that's complete and not too large. Complete means that each area is
-  in just one list, no sale id is repeated, no names look alike in the four ways above, each related
-  sale has its benchmark, each product from the land has rates, no discount is above its price, and
-  no cost of only other land has a `whole_mine_cost`. Not too large means that no sale's quantity is
-  over about 922 trillion, and that the sales and the claimed costs each come to at most about 92
-  million billion. For that limit, take all that was sold, or the company's quantity if that's more,
-  at the higher of our price and the company's.
-- It refuses every incomplete case, and the reason that it gives is true of the case. Which
-  characters are ignored when two names are compared is only tested.
+- It gives a figure for any case that's complete and [not too large](#the-limits-on-size). A case is
+  *complete* if:
+  - each area is in just one list, and no sale id is repeated;
+  - no names look alike in the four ways above;
+  - each related sale has its benchmark, and each product from the land has rates;
+  - no discount is above its price; and
+  - no cost of only other land has a `whole_mine_cost`.
+- It refuses every incomplete case, and the reason that it gives is true of the case.
 - It always ends, and doesn't crash unless the machine runs out of memory.
 
-**Proved,** whenever it gives a figure:
+**Proved,** of [the amount owed](#how-its-worked-out):
 - A sale to a related company is never valued below the benchmark for its product and month,
   whatever its discount. That holds for the land's part, and for the whole sale, whose value sets the
   land's share of costs.
-- Each sale is paid on for exactly the quantity from the agreement's land, at the price in step 2 and
-  its product's rate for that price. A higher price in step 2 never gets a lower rate.
-- The deductions are exactly those of step 4, up to the value of the land's sales. So the company
-  gets all that it's due, but nothing that isn't named, nothing over a cap, nothing that served
-  only other land, and no more of a whole mine's cost than the land's share, to the nearest cent.
+- Royalty is paid on exactly the quantity from the agreement's land, at the price in step 2 and the
+  product's rate for that price. A higher price in step 2 never gets a lower rate.
+- The deductions are exactly those of step 4, but never more than the company claimed, or than the
+  land's sales are worth. So nothing is deducted that isn't named, is over a cap, or served only
+  other land. The land bears at most its share of a whole mine's cost, to the nearest cent.
 - Adding or removing costs that served only other land never changes what's owed, so long as both
   cases are complete and not too large.
 - What's owed is the sales' royalty less those deductions, as in step 5, or else the minimum payment
   if that's more. Each rounding is the one that NOTES.md gives.
+
+**Proved,** of the bridge:
 - The listed differences add up exactly to the gap between the two figures.
-- Each mistake has its own line, with its reason, its figures, and the amount by which correcting it
-  moves the royalty. The only other lines are for a top-up to the minimum.
-  [src/bridge_rules.stet](src/bridge_rules.stet) says what counts as a mistake.
+- Each of these mistakes has one line, with its reason, its figures, and the amount by which
+  correcting it moves the royalty. The only other lines are for a top-up to the minimum.
+  - A sale was left out, or was counted though none of it came from the land.
+  - Any other sale has a wrong quantity, price or rate. Each of the three has its own line.
+  - Too much was deducted, in one category or in all. Each reason for that has its own line, which
+    costs in the same category share. Claiming too little isn't counted as a mistake.
+  - The company's figure doesn't follow from its own workings, however many slips are behind that.
 - A company that used the invoiced price less the discount gets no line for that sale's price, unless
   the buyer is related and paid less than the benchmark. This is proved for any case that's complete
   and not too large.
-- The bridge is empty just when the statement is correct and needs no top-up. A correct statement
-  with a top-up has only the two lines for that. "Correct" means to the cent, rounded and with its
-  deductions spread as ours are (see the terms above).
+- The bridge is empty if the statement is correct and needs no top-up, and only then. A correct
+  statement with a top-up has only the two lines for that. "Correct" means to the cent, rounded and
+  with its deductions spread as ours are (see the terms above).
 
 **Proved,** for every audit that `examine` is given:
-- It refuses one that has any of the first four faults under "Refusals". Any reason that it gives is
-  true of the audit, apart from a total's being too large, which is only tested.
-- It gives findings for any other, so long as no statement is too large alone, all the sales (counted
-  as for a case's limit) and minimums together come to at most a trillion, no interest rate is over
-  100%, and the payments come to at most about 92 million billion. Larger audits are only tested.
+- It refuses one that has any of the first four faults under "Refusals". So no statement falls due
+  before the last day of its period.
+- The reason for a refusal is true of the audit, unless it's that a total is too large, which is only
+  tested.
+- It gives findings for any audit that has none of those faults and is
+  [not too large](#the-limits-on-size).
 - It always ends, and doesn't crash unless the machine runs out of memory.
 
-**Proved,** whenever it gives findings:
-- Each statement starts from just what `recalculate` gives for it, with its own minimum and with the
-  company's recouping added back.
-- No top-up is recouped twice or too late: no run of statements recoups more than the top-ups that
-  are in time for it. And each statement recoups all that it can: it either comes down to its
-  minimum, or ends a run that has used all of those top-ups.
+**Proved,** of an audit's findings:
+- Each statement is first worked out as a single case, with its own minimum and with the company's
+  recouping added back. The rules for a case hold for that result, and then we take off our recouping.
+- No top-up is recouped twice or too late, and each statement recoups all that it can.
 - Every statement still owes its minimum. Its bridge is the single case's, with a line at each end
   for any recouping, and adds up exactly.
-- The account has just the dates above. Each date's days, rate, interest, charges, payments and
-  balance follow the rules above, and so do the totals and the daily interest.
+- The account has exactly the dates given under "The account". Each date's days, rate, interest,
+  charges, payments and balance follow the rules there, and so do the totals and the daily interest.
 - The balance is exactly royalty owed, plus interest, less payments.
-- No statement falls due before the month of each of its sales has reached its last day.
-- Only overdue royalty earns interest. The sum that earns it is never more than the royalty that had
-  fallen due, and grows only by a charge, so interest never earns any. A company that had paid all
-  that it owed by each due date is charged none.
+- Only overdue royalty earns interest, and interest never does. A company that had paid all that we
+  find it owed, by each due date, is charged none.
 
 **Where the proofs stop.** They go from a `Case` to a `Recalculation`, and from an `Audit` to its
 `Findings`. They show that the code follows our reading of the brief, and can't show that a real
-agreement reads the same way, or that what was entered is true.
+agreement reads the same way, or that what was entered is true. In particular:
+- Names that are found to look alike are proved to be refused. But the comparison itself, which
+  ignores capitals, spaces and invisible characters, is only tested.
+- A cost, a source or a payment that's entered twice counts twice. If two costs give the same whole
+  mine's bill as their `whole_mine_cost`, the land can bear its share of that bill twice.
+- Recouping counts only the top-ups of the statements that are in the audit.
 
 **Only tested:** reading the file, the printed reports, the wording of reasons and refusals, the exit
 codes, the order of the cost categories, that each line's amount has the sign that its reason
@@ -256,3 +263,12 @@ apart, and the account with one that goes through the calendar a day at a time.
 **Checked at run time,** as a case or an audit is read or built: the range of each number, the order
 of each rate scale, that each date exists, that each sale has a source, and that an audit has a
 statement.
+
+### The limits on size
+"Not too large" means within these limits.
+- **A case:** no sale's quantity is over about 922 trillion, and the sales and the claimed costs each
+  come to at most about 92 million billion. Count all of each sale, or the company's quantity if
+  that's more, at the higher of our price and the company's.
+- **An audit:** no statement is too large alone, all the sales (counted in that way) and minimums
+  together come to at most a trillion, no interest rate is over 100%, and the payments come to at most
+  about 92 million billion. Larger audits are only tested.
