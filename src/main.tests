@@ -150,6 +150,52 @@ test "a stray space doesn't take a sale off the land" with scenarios {
   )
 }
 
+// The example, with its port cost renamed.
+fn with_port_as(named: Str, entered: Str) -> Text {
+  example.utf8_lossy().replace(`"port":`, "\"{named}\":").replace(`"port",`, "\"{entered}\",")
+}
+
+test "a pasted hyphen, apostrophe or symbol doesn't get a named cost disallowed" with scenarios {
+  (named, pasted, shown) = each(
+    ("ship-loading", "ship\u{2011}loading", "ship<U+2011>loading"),
+    ("owner's levy", "owner\u{2019}s levy", "owner<U+2019>s levy"),
+    ("port", "port\u{f020}", "port<U+F020>"),
+  )
+
+  expect_refusal(
+    with_port_as(named, pasted),
+    "a cost's category \"{shown}\" looks like the agreement's \"{named}\", but isn't the same",
+  )
+}
+
+test "a pasted hyphen doesn't get a sale counted twice" with scenarios {
+  var case = json.decode_strict<Case>(example)
+  case.sales.push(Sale { ..case.sales[0], id: "S\u{2011}1" })
+  expect_refusal(json.encode(case), `the sale ids "S-1" and "S<U+2011>1" look alike`)
+}
+
+test "a pasted dash doesn't list our land as someone else's" with scenarios {
+  var case = json.decode_strict<Case>(example)
+  case.agreement.land.push("ML-9")
+  case.other_land.push("ML\u{2013}9")
+  expect_refusal(
+    json.encode(case),
+    `the area "ML-9" in agreement.land looks like "ML<U+2013>9" in other_land`,
+  )
+}
+
+test "a hyphen may be pasted every time, or be in another place" with scenarios {
+  case = each(
+    with_port_as("ship\u{2011}loading", "ship\u{2011}loading"),
+    example.utf8_lossy().replace("S-1", "S-1-12").replace("S-2", "S-11-2"),
+  )
+
+  with_case(case, () => {
+    // The summary is the example's, and the bridge comes straight after it.
+    expect run_command("case.json").stdout.lines()[..6] == example_report.utf8_lossy().lines()[..6]
+  })
+}
+
 test "a misspelled category is a different name" with scenarios {
   expect_bridge(rail_case_with([`{"category": "rails", "claimed": 10000}`], stated: 4500), [
     "4,500.00  Company's figure",
