@@ -16,13 +16,13 @@ fn chars_with(property: Str) -> List<Char> {
 }
 
 test "every space and invisible character is ignored, wherever it is" {
-  for c in chars_with(each("White_Space", "Default_Ignorable_Code_Point", "Cc", "Cf")) {
+  for c in chars_with(each("White_Space", "Default_Ignorable_Code_Point", "Cc", "Cf", "Co")) {
     expect key("{c}ra{c}il{c}") == key("rail")
   }
 }
 
 test "a message shows each of those by its code, apart from a plain space" {
-  for c in chars_with(each("White_Space", "Default_Ignorable_Code_Point", "Cc", "Cf")) {
+  for c in chars_with(each("White_Space", "Default_Ignorable_Code_Point", "Cc", "Cf", "Co")) {
     if c != ' ' {
       expect quoted("{c}").starts_with("\"<U+") and quoted("{c}").bytes.is_ascii()
     }
@@ -90,6 +90,7 @@ table Stray       | char: Char {
   braille_blank   | '\u{2800}'
   wide_space      | '\u{3000}'
   hangul_filler   | '\u{3164}'
+  symbol_space    | '\u{f020}'
   emoji_selector  | '\u{fe0f}'
   byte_order_mark | '\u{feff}'
   lost_picture    | '\u{fffc}'
@@ -168,4 +169,60 @@ test "no other likeness matters, and nor does a slip that's made every time" (
   for edit cost in case.costs { cost.category = with_slips(cost.category, slips) }
   for edit sale in case.sales { sale.id = with_slips(sale.id, slips) }
   expect before is not none and owed(case) == before
+}
+
+type Mark = dash | apostrophe | quotation_mark
+
+// The plain one comes first.
+fn Mark.styles(self) -> List<Char> {
+  match self {
+    :dash => chars_with("Dash_Punctuation") + ['\u{2212}']
+    :apostrophe => ['\'', '\u{2018}', '\u{2019}', '\u{2bc}']
+    :quotation_mark => ['"', '\u{201c}', '\u{201d}']
+  }
+}
+
+test "each style of a mark looks like the plain one, and not like another mark or none" {
+  mark = each(Mark.all)
+  for style in mark.styles() {
+    expect key("a{style}b") != key("ab")
+    for other in Mark.all {
+      expect (key("a{style}b") == key("a{other.styles()[0]}b")) == (other == mark)
+    }
+  }
+}
+
+test "a message shows each style by its code, apart from the plain one" {
+  for at, style in each(Mark.all).styles() {
+    expect quoted("{style}").starts_with("\"<U+") == (at > 0)
+  }
+}
+
+// Each mark is written in two styles, whose positions wrap around.
+test "no style of a mark gets a cost disallowed, a sale counted twice or our land lost" (
+  story: Story,
+  marks: [(Mark, u8, u8)],
+  slips: [Slip],
+) {
+  var typed = "a", restyled = "a"
+  for (mark, this, that) in marks {
+    styles = mark.styles()
+    typed.add("{styles[this % styles.size]}n")
+    restyled.add("{styles[that % styles.size]}n")
+  }
+
+  var case = story.to_case()
+  sale = Sale { ..samples.sale(10, price: 100), id: typed }
+  case.sales.push(sale)
+  case.agreement.land.push(typed)
+  case.agreement.deductions[typed] = agreement.Cap {}
+  expect owed(case) is not none
+
+  pasted = with_slips(restyled, slips)
+  expect (owed(Case { ..case, costs: [samples.cost(pasted, 100)] }) is none) == (pasted != typed)
+  expect owed(Case { ..case, sales: case.sales + [Sale { ..sale, id: pasted }] }) is none
+  expect owed(Case { ..case, other_land: case.other_land + [pasted] }) is none
+
+  case.agreement.deductions[pasted] = agreement.Cap {}
+  expect (owed(case) is none) == (pasted != typed)
 }
