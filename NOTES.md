@@ -20,8 +20,8 @@
    it's due.
 8. Each mistake has its own line in the bridge. A correct statement has none, apart from the two for
    a top-up to the minimum and, in an audit, those for the company's recouping and ours.
-9. A capital, a space or an invisible character never gets a named cost disallowed, a sale counted
-   twice, or our land taken for someone else's.
+9. A capital, a space, an invisible character, or the style of a dash or an apostrophe never gets a
+   named cost disallowed, a sale counted twice, or our land taken for someone else's.
 10. A cost that served only other land never changes what we're owed.
 11. What a line of the bridge says is true of the case.
 12. No top-up is recouped twice or too late.
@@ -55,8 +55,8 @@
   share. Other land has no share of a whole mine's cost unless it sold something.
 - A letter looks like its capital in any alphabet. So "Straße" looks like "STRASSE", "ﬁ" like "fi",
   and the Turkish "ı" and "İ" like "i".
-- The invisible characters are Unicode's control, format and default-ignorable ones, the empty
-  Braille cell (U+2800), and the mark that's left where a picture was (U+FFFC).
+- The invisible characters are Unicode's control, format, private-use and default-ignorable ones, the
+  empty Braille cell (U+2800), and the mark that's left where a picture was (U+FFFC).
 - A case with both an exact repeat and names that look alike is refused for the repeat.
 - A case is refused if it has an unknown or repeated field, an area that's in neither list or in
   both, a repeated sale id, a missing benchmark, a product from the land that has no rates, or a

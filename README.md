@@ -75,16 +75,25 @@ A case is one JSON file, for one statement. Start from [the example](examples/re
 Money has up to 2 decimal places, and prices, discounts, quantities and percents have up to 4.
 
 Names have to match exactly. Two names *look alike* if they're the same once capitals, white space
-and invisible characters are ignored. Rather than guess what was meant, we refuse a case in which:
+and invisible characters (including private-use ones) are ignored, and these marks are made plain:
+- Unicode's dash punctuation and the minus sign (U+2212) look like `-`;
+- U+2018, U+2019 and U+02BC look like `'`, and U+201C and U+201D like `"`.
+
+Rather than guess what was meant, we refuse a case in which:
 - a cost's category isn't in the agreement exactly, but looks like one that is;
 - two of the agreement's categories look alike;
 - two sale ids look alike; or
 - an area of the land looks like an area of other land.
 
-The message gives both names, with a code such as `<U+00A0>` for each invisible character or unusual
-space. A misspelling, or a similar letter from another alphabet, is still a different name, and so is
-an accented letter that's typed another way. So a cost under "rails" is disallowed if the agreement
-says "rail".
+The message gives both names, with a code such as `<U+00A0>` for each invisible character, unusual
+space or mark from that list.
+
+**Any other difference makes a different name,** with no refusal or warning. So a cost under "rails"
+is disallowed if the agreement says "rail", and "S-1" and "S1" are two sales. That goes for:
+- a misspelling, or a hyphen that's missing, moved or typed as a space. A soft hyphen (U+00AD) or a
+  Symbol font's (U+F02D) is invisible, and so counts as missing;
+- a mark that isn't listed above, such as a prime (U+2032) or an accent (U+00B4) for an apostrophe;
+- a similar letter from another alphabet, or an accented letter that's typed another way.
 
 ## How it's worked out
 1. Only the part of each sale that came from the agreement's land is counted.

@@ -1,7 +1,8 @@
 // Tells when two names only look alike, as they often do if one was pasted from a PDF.
 import unicode
 
-// Whether the names are the same once capitals, white space and invisible characters are ignored.
+// Whether the names are the same once capitals, white space, invisible characters, and the styles
+// of dashes, apostrophes and quotation marks are ignored.
 pub spec fn look_alike(a: Str, b: Str) -> Bool { key(a) == key(b) }
 
 pub spec fn only_look_alike(a: Str, b: Str) -> Bool { a != b and look_alike(a, b) }
@@ -63,12 +64,12 @@ pub fn alike_between(these: [Text], those: [Text]) -> (Text, Text)? {
   none
 }
 
-// Puts a name in quotes, with a code such as <U+00A0> for each invisible character or unusual
-// space.
+// Puts a name in quotes, with a code such as <U+00A0> for each invisible character, and each
+// space, dash, apostrophe or quotation mark that isn't the plain one.
 pub fn quoted(name: Str) -> Text {
   var shown = ""
   for c in name.chars {
-    if c != ' ' and is_blank(c) {
+    if (c != ' ' and is_blank(c)) or plain_style(c) != c {
       shown.add("<U+{Int(c).hex(4).upper_ascii()}>")
     } else {
       shown.push_char(c)
@@ -83,13 +84,23 @@ fn key(name: Str) -> Text {
   claim never panics
   claim terminates
 
+  // Folding comes first, since it turns ŉ into an apostrophe and an n.
   var visible = ""
-  for c in name.chars {
-    if not is_blank(c) { visible.push_char(c) }
+  for c in unicode.fold_full(name).chars {
+    if not is_blank(c) { visible.push_char(plain_style(c)) }
   }
 
   // Folding leaves the Turkish ı apart from its capital, I, and İ apart from its small form, i.
-  unicode.fold_full(visible).replace("ı", "i").replace("i\u{307}", "i")
+  visible.replace("ı", "i").replace("i\u{307}", "i")
+}
+
+fn plain_style(c: Char) -> Char {
+  match c {
+    '\u{2018}' | '\u{2019}' | '\u{2bc}' => '\''
+    '\u{201c}' | '\u{201d}' => '"'
+    '\u{2212}' => '-'
+    else => if unicode.category(c) is :dash_punctuation { '-' } else { c }
+  }
 }
 
 // The last two are symbols that are drawn as nothing: an empty Braille cell, and the mark that's
@@ -97,6 +108,6 @@ fn key(name: Str) -> Text {
 fn is_blank(c: Char) -> Bool {
   c.is_space()
     or unicode.is_default_ignorable(c)
-    or unicode.category(c) is :control | :format
+    or unicode.category(c) is :control | :format | :private_use
     or c is '\u{2800}' | '\u{fffc}'
 }

@@ -68,7 +68,7 @@ test "any other difference makes a different name" {
     ("rail", "rial"),
     ("rail", "r\u{430}il"),
     ("S-1", "S1"),
-    ("S-1", "S\u{2013}1"),
+    ("S1", "S\u{2013}1"),
     ("S-1", "S-01"),
     ("Uluru", "Ulur\u{331}u"),
     ("Ulu\u{1e5f}u", "Ulur\u{331}u"),

@@ -11,7 +11,7 @@ pub type Problem =
   | area_listed_twice(area: Text)
   | sale_listed_twice(sale: Text)
   | whole_mine_and_other_land(category: Text)
-  // In these four, the names differ only in capitals, white space or invisible characters.
+  // In these four, the names look alike but aren't the same.
   | areas_look_alike(land: Text, other_land: Text)
   | sales_look_alike(first: Text, second: Text)
   | categories_look_alike(first: Text, second: Text)
