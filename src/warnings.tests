@@ -1,10 +1,13 @@
 import json
-import ./amounts { Amount, Money }
-import ./audit { Audit }
+import ./amounts { Amount, Money, Units }
+import ./audit { Audit, Statement }
+import ./costs { Cost }
 import ./report
 import ./royalty { Case }
-import ./sales { Source }
-import ./samples { cost }
+import ./sales { Sale, Source }
+import ./sample_audits { base_audit, month, payment }
+import ./samples { case_of, cost }
+import ./stories
 
 const example: [u8] = embed "../examples/red-range.json"
 const example_audit: [u8] = embed "../examples/audit.json"
@@ -69,4 +72,115 @@ test "a statement's warning is led by its period" {
   expect_balance(given, 1086.63, [
     "2025-07 to 2025-09: Sale S-1: 500 from ML 101 is entered 2 times",
   ])
+}
+
+// The generated input has so few values that entries often repeat, or differ in just one part.
+type Few = Int where 0 <= it <= 2
+type Area = east | west | other
+type Lots = List<(Area, Few)> where it.size > 0
+
+// The agreement doesn't name fines.
+type Kind = freight | port | fines
+type Served = land | whole_mine(Few) | other_land
+data Bill { kind: Kind, claimed: Few, served: Served }
+data Entries { sales: List<Lots>, bills: List<Bill> }
+
+data Filing { entries: Entries, more_months: Few }
+type Filings = List<Filing> where 1 <= it.size <= 5
+data Dispute { filings: Filings, payments: List<(Few, Few)> }
+
+fn amount(whole: Few) -> Amount { stories.money(whole * 100) }
+
+fn Bill.to_cost(self) -> Cost {
+  plain = cost(@kind.name, amount(@claimed))
+  match @served {
+    :land => plain
+    :whole_mine(whole) => Cost { ..plain, whole_mine_cost: amount(whole) }
+    :other_land => Cost { ..plain, other_land_only: true }
+  }
+}
+
+fn Entries.to_case(self) -> Case {
+  sold = @sales.map(lots => Sale {
+    ..samples.sale(1, price: 50),
+    sources: lots.map(((area, tonnes)) => {
+      Source { area: area.name, quantity: Units.units(tonnes * 10_000) }
+    }),
+  })
+
+  case_of(sold, @bills.map(bill => bill.to_cost()))
+}
+
+fn Dispute.to_audit(self) -> Audit {
+  var statements = List<Statement>(), from = month("2025-11")
+  for filing in @filings {
+    case = filing.entries.to_case()
+    to = from.plus_months(filing.more_months) else panic("that's in range")
+    statements.push(Statement {
+      from,
+      to,
+      due: to.last_day(),
+      company_royalty: 0,
+      sales: case.sales.map(sale => Sale { ..sale, month: from }),
+      costs: case.costs,
+    })
+
+    from = to.plus_months(1) else panic("that's in range")
+  }
+
+  Audit {
+    ..base_audit(),
+    agreement: samples.terms(),
+    other_land: ["other"],
+    statements,
+    payments: @payments.map(((day, paid)) => payment("2025-11-1{day}", amount(paid))),
+    as_at: from.last_day(),
+  }
+}
+
+// The model, which compares each entry with all the others.
+fn repeat_lines<T>(entries: [T], same: fn(T, T) -> Bool, label: fn(T) -> Text) -> List<Text> {
+  var lines = List<Text>()
+  for at, entry in entries {
+    times = entries.count(other => same(entry, other))
+    is_first = not entries[..at].any(other => same(entry, other))
+    if is_first and times > 1 { lines.push("{label(entry)} is entered {times} times") }
+  }
+
+  lines
+}
+
+fn is_same_bill(a: Bill, b: Bill) -> Bool {
+  if a.served is :whole_mine(_) { a.kind == b.kind and a.served == b.served } else { a == b }
+}
+
+fn Entries.repeats(self) -> List<Text> {
+  var lines = List<Text>()
+  for at, lots in @sales {
+    lines += repeat_lines(lots, (a, b) => a == b, lot => "Sale S{at + 1}: {lot.1} from {lot.0}")
+  }
+
+  lines + repeat_lines(@bills, is_same_bill, bill => match bill.served {
+    :whole_mine(whole) => "Cost {bill.kind}: the whole mine's {whole}.00"
+    else => "Cost {bill.kind}: {bill.claimed}.00"
+  })
+}
+
+test "a case has just the warnings that the rules give, in their order" (entries: Entries) {
+  expect entries.to_case().printed_warnings() == entries.repeats()
+}
+
+test "so does an audit" (dispute: Dispute) {
+  given = dispute.to_audit()
+  var lines = List<Text>()
+  for at, filing in dispute.filings {
+    lines += filing.entries.repeats().map(line => "{given.statements[at].period()}: {line}")
+  }
+
+  lines += repeat_lines(
+    dispute.payments,
+    (a, b) => a == b,
+    ((day, paid)) => "Payment on 2025-11-1{day}: {paid}.00",
+  )
+  expect given.printed_warnings() == lines
 }
