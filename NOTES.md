@@ -29,6 +29,8 @@
 14. Only overdue royalty earns interest. Interest never does.
 15. A company that applied a discount rightly gets no line in the bridge for it.
 16. No statement in an audit falls due before the last day of its period.
+17. Each warning appears exactly when its rule in README.md says, and never changes a figure or the
+    exit code. Warnings add their own section to a report, and change nothing else in it.
 
 ## Other rules
 - A sale's value is rounded up to the cent, so that rounding can't take it below its benchmark. A
@@ -58,6 +60,9 @@
 - The invisible characters are Unicode's control, format, private-use and default-ignorable ones, the
   empty Braille cell (U+2800), and the mark that's left where a picture was (U+FFFC).
 - A case with both an exact repeat and names that look alike is refused for the repeat.
+- A repeat gets its warning even if it moves no figure, as with an amount of 0 or a cost that isn't
+  named. So does a source from other land. A cost that's `other_land_only` isn't a repeat of one that
+  isn't, though their warnings would read the same.
 - A case is refused if it has an unknown or repeated field, an area that's in neither list or in
   both, a repeated sale id, a missing benchmark, a product from the land that has no rates, or a
   value or total above about 92 million billion (or 922 trillion, for a sale's quantity). That

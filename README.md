@@ -165,6 +165,25 @@ nothing, and meets later charges. Daily interest is one day's, at the rate on `a
 - the rates' dates don't rise, or no rate has started by the earliest due date; or
 - a total is too large.
 
+## Warnings
+Some input might be honest, or might be a mistake. It's taken as entered, with the same figures and
+exit code, and gets a line under "Check before relying on this", straight after the report's summary.
+The lines are in the order below. An audit has one such section, with each statement's lines, led by
+its period, and then the payments'. A report with no warnings has no such section.
+
+**An entry that's made twice** counts twice. Each group of these has one line, in the order of their
+first entries:
+
+| Group | Its line |
+|-|-|
+| A sale's sources with the same area and quantity | Sale S-1: 50,000 from ML 101 is entered 2 times |
+| Costs with the same category and `whole_mine_cost`, whatever was claimed, or identical costs that have none | Cost port: the whole mine's 400,000.00 is entered 2 times<br>Cost rail: 800,000.00 is entered 3 times |
+| Payments with the same date and amount | Payment on 2026-01-11: 1,040.00 is entered 2 times |
+
+Only exact repeats are found. There's no warning if the name, figure or date differs at all, if a cost
+is repeated in another statement, or if a sale is entered again under another id or in another
+statement.
+
 ## As a library
 Add this folder to your project with `stet add DIR council/royalty`, and call `recalculate`. It reads
 no files, and either returns a `Recalculation` or fails with a `Problem` or `TooLarge`.

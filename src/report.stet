@@ -7,10 +7,12 @@ import ./bridge { Difference, Reason }
 import ./costs { Category }
 import ./royalty { Case, Recalculation }
 import ./sales { ValuedSale }
+import ./warnings { Item, Warning }
 
 pub fn write(case: Case, result: Recalculation) -> Text {
   [
-    summary(case.title, case.company_royalty, result.owed),
+    summary(case.title, case.company_royalty, result.owed)
+      + warnings_section(warnings.for_case(case)),
     bridge_table(case.company_royalty, result.differences, result.owed),
     sales_table(result.sales),
     costs_table(result.deductions.categories),
@@ -20,7 +22,7 @@ pub fn write(case: Case, result: Recalculation) -> Text {
 
 pub fn write_audit(audit: Audit, findings: Findings) -> Text {
   var sections: List<Text> = [
-    demand(audit, findings.account),
+    demand(audit, findings.account) + warnings_section(warnings.for_audit(audit)),
     statements_table(audit.statements, findings.statements),
     account_table(findings.account),
   ]
@@ -109,6 +111,29 @@ fn summary(title: Str, stated: Amount, owed: Amount) -> Text {
       [verdict, money(gap.abs())],
     ],
   )
+}
+
+// It starts with its own blank line, so that a report with no warnings has no trace of it.
+fn warnings_section(found: [Warning]) -> Text {
+  if found.is_empty() { return "" }
+  "\n" + section("Check before relying on this", [], found.map(each => [describe_warning(each)]))
+}
+
+pub fn describe_warning(warning: Warning) -> Text {
+  line: Text = match warning.concern {
+    :repeated(item, times) => "{describe_item(item)} is entered {times.with_commas()} times"
+  }
+
+  if warning.period is some(period) { "{period}: {line}" } else { line }
+}
+
+fn describe_item(item: Item) -> Text {
+  match item {
+    :source(sale, source) => "Sale {sale}: {quantity(source.quantity)} from {source.area}"
+    :cost(cost) => "Cost {cost.category}: {money(cost.claimed)}"
+    :whole_mine_cost(category, whole) => "Cost {category}: the whole mine's {money(whole)}"
+    :payment(payment) => "Payment on {payment.date}: {money(payment.amount)}"
+  }
 }
 
 fn bridge_table(stated: Amount, differences: [Difference], owed: Amount) -> Text {

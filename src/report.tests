@@ -9,6 +9,13 @@ const example_report: [u8] = embed "../examples/red-range.txt"
 
 fn report_on(case: Case) -> Text { write(case, royalty.recalculate(case)) }
 
+// That section has its own tests.
+fn without_warnings(report: Str) -> Text {
+  report.split_text("\n\n")
+    .filter(section => not section.starts_with("Check before relying on this\n"))
+    .join("\n\n")
+}
+
 fn figure(word: Str?) -> Money {
   Money.read((word else "").replace(",", "").trim_prefix("+")) else panic("that isn't a figure")
 }
@@ -77,7 +84,8 @@ test "under the table of sales, each of them that has a discount has a line" {
 test "the figures that are printed are those that were worked out" (story: Story) {
   case = story.to_case()
   result = royalty.recalculate(case)
-  sections = write(case, result).split_text("\n\n").map(section => section.lines())
+  written = without_warnings(write(case, result))
+  sections = written.split_text("\n\n").map(section => section.lines())
   gap = result.owed - case.company_royalty
   verdict = if gap > 0 { "Understated" } else if gap < 0 { "Overstated" } else { "Gap" }
   expect sections[0][1..].map(last_figure) == [result.owed, case.company_royalty, gap.abs()]
@@ -174,7 +182,8 @@ test "a statement with no recouping has its usual report, headed by its period" 
     as_at: date("2028-01-01"),
   }
 
-  expect write_audit(given, audit.examine(given)).ends_with("\n\n" + report_on(case))
+  usual = without_warnings(report_on(case))
+  expect write_audit(given, audit.examine(given)).ends_with("\n\n" + usual)
 }
 
 test "an audit's title can't forge a line" {

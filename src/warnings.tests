@@ -184,3 +184,9 @@ test "so does an audit" (dispute: Dispute) {
   )
   expect given.printed_warnings() == lines
 }
+
+test "a name can't forge a warning" {
+  forged = cost("x\nForged", 1)
+  expect case_of([], [forged, forged]).printed_warnings()
+    == ["Cost x\u{fffd}Forged: 1.00 is entered 2 times"]
+}

@@ -1,0 +1,54 @@
+// Points out input that might be honest, but that would put a wrong figure in our letter if it
+// weren't. Warnings are found after the figures are, so they can't change one.
+import ./account { Transfer }
+import ./amounts { Amount }
+import ./audit { Audit }
+import ./costs { Cost }
+import ./problem { Period }
+import ./royalty { Case }
+import ./sales { Sale, Source }
+
+// Only a warning about one of an audit's statements has a period.
+pub data Warning { period: Period? = none, concern: Concern }
+
+pub type Concern = | repeated(item: Item, times: Int)
+
+// Something that was entered, with just the parts that have to match for it to be a repeat.
+pub type Item =
+  | source(sale: Text, source: Source)
+  | cost(Cost)
+  | whole_mine_cost(category: Text, whole: Amount)
+  | payment(Transfer)
+
+pub fn for_case(case: Case) -> List<Warning> {
+  repeats_in(case.sales, case.costs).map(concern => Warning { concern })
+}
+
+pub fn for_audit(audit: Audit) -> List<Warning> {
+  var warnings = List<Warning>()
+  for statement in audit.statements {
+    concerns = repeats_in(statement.sales, statement.costs)
+    warnings += concerns.map(concern => Warning { period: statement.period(), concern })
+  }
+
+  payments = audit.payments.map(payment => Item.payment(payment))
+  warnings + repeats(payments).map(concern => Warning { concern })
+}
+
+fn repeats_in(sold: [Sale], claimed: [Cost]) -> List<Concern> {
+  sold.flat_map(sale => repeats(sale.sources.map(source => Item.source(sale.id, source))))
+    + repeats(claimed.map(cost_item))
+}
+
+// The land bears its share of a whole mine's cost each time that it's given, whatever was claimed.
+fn cost_item(cost: Cost) -> Item {
+  whole = cost.whole_mine_cost else return :cost(cost)
+  :whole_mine_cost(cost.category, whole)
+}
+
+// In the order of their first entries.
+fn repeats(items: [Item]) -> List<Concern> {
+  var counts = Map<Item, Int>()
+  for item in items { counts.increment(item) }
+  counts.filter_map((item, times) => if times > 1 { Concern.repeated(item, times) } else { none })
+}
