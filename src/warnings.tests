@@ -74,6 +74,17 @@ test "a statement's warning is led by its period" {
   ])
 }
 
+const top_up_line = "The company may have recouped a top-up from before this audit"
+
+test "an audit that starts after a top-up warns for as long as that could be recouped" {
+  (months, count) = each((Int.max_value(), 2), (6, 2), (5, 1), (3, 1), (2, 0), (0, 0))
+  var given = Audit { ..json.decode_strict<Audit>(example_audit), recoup_months: months }
+  given.statements.remove(0)
+  given.payments.remove(0)
+  lines = ["2025-04 to 2025-06: {top_up_line}", "2025-07 to 2025-09: {top_up_line}"]
+  expect_balance(given, 2777.11, lines[..count])
+}
+
 // The generated input has so few values that entries often repeat, or differ in just one part.
 type Few = Int where 0 <= it <= 2
 type Area = east | west | other
