@@ -96,9 +96,10 @@ type Served = land | whole_mine(Few) | other_land
 data Bill { kind: Kind, claimed: Few, served: Served }
 data Entries { sales: List<Lots>, bills: List<Bill> }
 
-data Filing { entries: Entries, more_months: Few }
+data Filing { entries: Entries, more_months: Few, minimum: Few, company_recouped: Few }
 type Filings = List<Filing> where 1 <= it.size <= 5
-data Dispute { filings: Filings, payments: List<(Few, Few)> }
+type Window = Int where 0 <= it <= 9
+data Dispute { filings: Filings, recoup_months: Window, payments: List<(Few, Few)> }
 
 fn amount(whole: Few) -> Amount { stories.money(whole * 100) }
 
@@ -132,6 +133,8 @@ fn Dispute.to_audit(self) -> Audit {
       to,
       due: to.last_day(),
       company_royalty: 0,
+      company_recouped: amount(filing.company_recouped),
+      minimum_payment: amount(filing.minimum),
       sales: case.sales.map(sale => Sale { ..sale, month: from }),
       costs: case.costs,
     })
@@ -144,6 +147,7 @@ fn Dispute.to_audit(self) -> Audit {
     agreement: samples.terms(),
     other_land: ["other"],
     statements,
+    recoup_months: @recoup_months,
     payments: @payments.map(((day, paid)) => payment("2025-11-1{day}", amount(paid))),
     as_at: from.last_day(),
   }
@@ -183,9 +187,14 @@ test "a case has just the warnings that the rules give, in their order" (entries
 
 test "so does an audit" (dispute: Dispute) {
   given = dispute.to_audit()
-  var lines = List<Text>()
+  found = audit.examine(given).statements
+  var lines = List<Text>(), months_audited = 0
   for at, filing in dispute.filings {
-    lines += filing.entries.repeats().map(line => "{given.statements[at].period()}: {line}")
+    var own = filing.entries.repeats()
+    months_audited += 1 + filing.more_months
+    recouped_more = amount(filing.company_recouped) > found[at].recouped
+    if recouped_more and months_audited <= dispute.recoup_months { own.push(top_up_line) }
+    lines += own.map(line => "{given.statements[at].period()}: {line}")
   }
 
   lines += repeat_lines(
