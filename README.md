@@ -184,6 +184,13 @@ Only exact repeats are found. There's no warning if the name, figure or date dif
 is repeated in another statement, or if a sale is entered again under another id or in another
 statement.
 
+**"The company may have recouped a top-up from before this audit"** is given for each statement in
+which the company recouped more than we do, if its period ends at most `recoup_months` after the month
+before the audit starts. The balance still demands the difference, so start the audit earlier to settle
+it. The warning can't tell whether there was such a top-up, and never appears if `recoup_months` is 0
+or left out. Nor does it appear for a later statement, whose figure an unseen top-up can still change:
+the company may have used that credit first, and so had one of the audit's own left over.
+
 ## As a library
 Add this folder to your project with `stet add DIR council/royalty`, and call `recalculate`. It reads
 no files, and either returns a `Recalculation` or fails with a `Problem` or `TooLarge`.

@@ -22,7 +22,7 @@ pub fn write(case: Case, result: Recalculation) -> Text {
 
 pub fn write_audit(audit: Audit, findings: Findings) -> Text {
   var sections: List<Text> = [
-    demand(audit, findings.account) + warnings_section(warnings.for_audit(audit)),
+    demand(audit, findings.account) + warnings_section(warnings.for_audit(audit, findings)),
     statements_table(audit.statements, findings.statements),
     account_table(findings.account),
   ]
@@ -122,6 +122,7 @@ fn warnings_section(found: [Warning]) -> Text {
 pub fn describe_warning(warning: Warning) -> Text {
   line: Text = match warning.concern {
     :repeated(item, times) => "{describe_item(item)} is entered {times.with_commas()} times"
+    :top_up_before_audit => "The company may have recouped a top-up from before this audit"
   }
 
   if warning.period is some(period) { "{period}: {line}" } else { line }

@@ -2,7 +2,7 @@
 // weren't. Warnings are found after the figures are, so they can't change one.
 import ./account { Transfer }
 import ./amounts { Amount }
-import ./audit { Audit }
+import ./audit { Audit, Finding, Findings, Statement }
 import ./costs { Cost }
 import ./problem { Period }
 import ./royalty { Case }
@@ -11,7 +11,7 @@ import ./sales { Sale, Source }
 // Only a warning about one of an audit's statements has a period.
 pub data Warning { period: Period? = none, concern: Concern }
 
-pub type Concern = | repeated(item: Item, times: Int)
+pub type Concern = repeated(item: Item, times: Int) | top_up_before_audit
 
 // Something that was entered, with just the parts that have to match for it to be a repeat.
 pub type Item =
@@ -24,15 +24,27 @@ pub fn for_case(case: Case) -> List<Warning> {
   repeats_in(case.sales, case.costs).map(concern => Warning { concern })
 }
 
-pub fn for_audit(audit: Audit) -> List<Warning> {
+pub fn for_audit(audit: Audit, findings: Findings) -> List<Warning> {
   var warnings = List<Warning>()
-  for statement in audit.statements {
-    concerns = repeats_in(statement.sales, statement.costs)
+  for at, statement in audit.statements {
+    concerns = in_statement(audit, statement, findings.statements[at])
     warnings += concerns.map(concern => Warning { period: statement.period(), concern })
   }
 
   payments = audit.payments.map(payment => Item.payment(payment))
   warnings + repeats(payments).map(concern => Warning { concern })
+}
+
+fn in_statement(audit: Audit, statement: Statement, found: Finding) -> List<Concern> {
+  var concerns = repeats_in(statement.sales, statement.costs)
+  if may_recoup_unseen_top_up(audit, statement, found) { concerns.push(:top_up_before_audit) }
+  concerns
+}
+
+// The latest top-up that the audit can't see is for a period that ends the month before it starts.
+fn may_recoup_unseen_top_up(audit: Audit, statement: Statement, found: Finding) -> Bool {
+  months_since = audit.statements[0].from.months_until(statement.to) + 1
+  statement.company_recouped > found.recouped and months_since <= audit.recoup_months
 }
 
 fn repeats_in(sold: [Sale], claimed: [Cost]) -> List<Concern> {

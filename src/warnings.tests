@@ -5,7 +5,7 @@ import ./costs { Cost }
 import ./report
 import ./royalty { Case }
 import ./sales { Sale, Source }
-import ./sample_audits { base_audit, month, payment }
+import ./sample_audits { base_audit, month, payment, year_audit }
 import ./samples { case_of, cost }
 import ./stories
 
@@ -83,6 +83,21 @@ test "an audit that starts after a top-up warns for as long as that could be rec
   given.payments.remove(0)
   lines = ["2025-04 to 2025-06: {top_up_line}", "2025-07 to 2025-09: {top_up_line}"]
   expect_balance(given, 2777.11, lines[..count])
+}
+
+test "that warning misses a company whose older top-up let it keep a newer one for later" {
+  // The first two quarters are each topped up by 400, and the last two each have room for that.
+  var given = year_audit()
+  for at, minimum in [900, 3400, 4600, 4600] {
+    given.statements[at].minimum_payment = stories.money(minimum * 100)
+    given.statements[at].company_recouped = if at < 2 { 0 } else { 400 }
+  }
+
+  expect audit.examine(given).statements.map(found => found.recouped) == [0, 0, 400, 400]
+
+  given.statements.remove(0)
+  expect audit.examine(given).statements.map(found => found.recouped) == [0, 400, 0]
+  expect given.printed_warnings().is_empty()
 }
 
 // The generated input has so few values that entries often repeat, or differ in just one part.
