@@ -100,6 +100,27 @@ test "that warning misses a company whose older top-up let it keep a newer one f
   expect given.printed_warnings().is_empty()
 }
 
+const other_land_line = "Other land has no sales value, so it bears none of the whole mine's costs"
+
+test "leaving out other land's sales gets a warning, if there's a whole mine's cost" {
+  var case = json.decode_strict<Case>(example)
+  case.sales[2].sources.remove(1)
+  expect_owed(case, 333_634.26, [other_land_line])
+
+  case.costs[1].whole_mine_cost = none
+  expect_owed(case, 333_634.26, [])
+}
+
+test "so does discounting them to nothing" {
+  var case = json.decode_strict<Case>(example)
+  elsewhere = case.sales[2].sources.remove(1)
+  case.sales.push(Sale { ..case.sales[2], id: "S-4", sources: [elsewhere], reported: none })
+  expect_owed(case, 336_319.44, [])
+
+  case.sales[3].discount = case.sales[3].price
+  expect_owed(case, 333_634.26, [other_land_line])
+}
+
 // The generated input has so few values that entries often repeat, or differ in just one part.
 type Few = Int where 0 <= it <= 2
 type Area = east | west | other
