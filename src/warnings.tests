@@ -217,8 +217,14 @@ fn Entries.repeats(self) -> List<Text> {
   })
 }
 
+fn Entries.unshared_costs(self) -> List<Text> {
+  is_shared = @bills.any(bill => bill.kind is not :fines and bill.served is :whole_mine(_))
+  other_sold = @sales.any(lots => lots.any(((area, tonnes)) => area is :other and tonnes > 0))
+  if is_shared and not other_sold { [other_land_line] } else { [] }
+}
+
 test "a case has just the warnings that the rules give, in their order" (entries: Entries) {
-  expect entries.to_case().printed_warnings() == entries.repeats()
+  expect entries.to_case().printed_warnings() == entries.repeats() + entries.unshared_costs()
 }
 
 test "so does an audit" (dispute: Dispute) {
@@ -230,6 +236,7 @@ test "so does an audit" (dispute: Dispute) {
     months_audited += 1 + filing.more_months
     recouped_more = amount(filing.company_recouped) > found[at].recouped
     if recouped_more and months_audited <= dispute.recoup_months { own.push(top_up_line) }
+    own += filing.entries.unshared_costs()
     lines += own.map(line => "{given.statements[at].period()}: {line}")
   }
 
