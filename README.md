@@ -191,6 +191,12 @@ it. The warning can't tell whether there was such a top-up, and never appears if
 or left out. Nor does it appear for a later statement, whose figure an unseen top-up can still change:
 the company may have used that credit first, and so had one of the audit's own left over.
 
+**"Other land has no sales value, so it bears none of the whole mine's costs"** is given once for a
+case or a statement, if a cost in a named category has a `whole_mine_cost`, and the whole mine's sales
+are worth no more than the land's. That includes a mine that has no other land, or sold nothing.
+There's no warning if only some of other land's sales are left out, or if they're entered too low,
+though the land then bears too much of those costs.
+
 ## As a library
 Add this folder to your project with `stet add DIR council/royalty`, and call `recalculate`. It reads
 no files, and either returns a `Recalculation` or fails with a `Problem` or `TooLarge`.

@@ -12,7 +12,7 @@ import ./warnings { Item, Warning }
 pub fn write(case: Case, result: Recalculation) -> Text {
   [
     summary(case.title, case.company_royalty, result.owed)
-      + warnings_section(warnings.for_case(case)),
+      + warnings_section(warnings.for_case(case, result)),
     bridge_table(case.company_royalty, result.differences, result.owed),
     sales_table(result.sales),
     costs_table(result.deductions.categories),
@@ -123,6 +123,8 @@ pub fn describe_warning(warning: Warning) -> Text {
   line: Text = match warning.concern {
     :repeated(item, times) => "{describe_item(item)} is entered {times.with_commas()} times"
     :top_up_before_audit => "The company may have recouped a top-up from before this audit"
+    :other_land_has_no_sales =>
+      "Other land has no sales value, so it bears none of the whole mine's costs"
   }
 
   if warning.period is some(period) { "{period}: {line}" } else { line }

@@ -1,17 +1,18 @@
 // Points out input that might be honest, but that would put a wrong figure in our letter if it
 // weren't. Warnings are found after the figures are, so they can't change one.
 import ./account { Transfer }
+import ./agreement { Agreement }
 import ./amounts { Amount }
 import ./audit { Audit, Finding, Findings, Statement }
 import ./costs { Cost }
 import ./problem { Period }
-import ./royalty { Case }
+import ./royalty { Case, Recalculation }
 import ./sales { Sale, Source }
 
 // Only a warning about one of an audit's statements has a period.
 pub data Warning { period: Period? = none, concern: Concern }
 
-pub type Concern = repeated(item: Item, times: Int) | top_up_before_audit
+pub type Concern = repeated(item: Item, times: Int) | top_up_before_audit | other_land_has_no_sales
 
 // Something that was entered, with just the parts that have to match for it to be a repeat.
 pub type Item =
@@ -20,8 +21,13 @@ pub type Item =
   | whole_mine_cost(category: Text, whole: Amount)
   | payment(Transfer)
 
-pub fn for_case(case: Case) -> List<Warning> {
-  repeats_in(case.sales, case.costs).map(concern => Warning { concern })
+pub fn for_case(case: Case, result: Recalculation) -> List<Warning> {
+  var concerns = repeats_in(case.sales, case.costs)
+  if has_unshared_cost(case.costs, case.agreement, result) {
+    concerns.push(:other_land_has_no_sales)
+  }
+
+  concerns.map(concern => Warning { concern })
 }
 
 pub fn for_audit(audit: Audit, findings: Findings) -> List<Warning> {
@@ -38,6 +44,10 @@ pub fn for_audit(audit: Audit, findings: Findings) -> List<Warning> {
 fn in_statement(audit: Audit, statement: Statement, found: Finding) -> List<Concern> {
   var concerns = repeats_in(statement.sales, statement.costs)
   if may_recoup_unseen_top_up(audit, statement, found) { concerns.push(:top_up_before_audit) }
+  if has_unshared_cost(statement.costs, audit.agreement, found.alone) {
+    concerns.push(:other_land_has_no_sales)
+  }
+
   concerns
 }
 
@@ -45,6 +55,11 @@ fn in_statement(audit: Audit, statement: Statement, found: Finding) -> List<Conc
 fn may_recoup_unseen_top_up(audit: Audit, statement: Statement, found: Finding) -> Bool {
   months_since = audit.statements[0].from.months_until(statement.to) + 1
   statement.company_recouped > found.recouped and months_since <= audit.recoup_months
+}
+
+fn has_unshared_cost(claimed: [Cost], terms: Agreement, result: Recalculation) -> Bool {
+  claimed.any(cost => cost.whole_mine_cost is not none and terms.deductions.has(cost.category))
+    and result.sales.sum(sale => sale.whole_value) <= result.totals.value
 }
 
 fn repeats_in(sold: [Sale], claimed: [Cost]) -> List<Concern> {
