@@ -201,7 +201,8 @@ though the land then bears too much of those costs.
 Add this folder to your project with `stet add DIR council/royalty`, and call `recalculate`. It reads
 no files, and either returns a `Recalculation` or fails with a `Problem` or `TooLarge`.
 For an `Audit`, call `examine`, which returns its `Findings` or fails with an `AuditProblem` or
-`TooLarge`. [royalty.stet](royalty.stet) lists all that you can use.
+`TooLarge`. `case_warnings` and `audit_warnings` give the [warnings](#warnings) without the report.
+[royalty.stet](royalty.stet) lists all that you can use.
 
 ```stet
 import io
@@ -212,6 +213,10 @@ fn main() {
   case = json.decode_strict<Case>(io.read("case.json"))
   result = royalty.recalculate(case)
   Console.print("{result.owed} is owed")
+  for warning in royalty.case_warnings(case, result) {
+    Console.print("Check: {royalty.describe_warning(warning)}")
+  }
+
   for difference in result.differences {
     Console.print("{difference.amount}: {royalty.describe(difference.reason)}")
   }

@@ -14,6 +14,7 @@ import ./src/report
 import ./src/royalty as core
 import ./src/sales
 import ./src/totals
+import ./src/warnings
 
 pub fn recalculate(case: Case) -> Recalculation fails Problem | TooLarge {
   claim same as core.recalculate
@@ -37,6 +38,19 @@ pub fn write_audit_report(audit: Audit, findings: Findings) -> Text {
 
 // A reason in the report's words.
 pub fn describe(reason: Reason) -> Text { report.describe(reason) }
+
+// What the report lists under "Check before relying on this". The result has to be that case's.
+pub fn case_warnings(case: Case, result: Recalculation) -> List<Warning> {
+  warnings.for_case(case, result)
+}
+
+// The same for an audit. The findings have to be that audit's.
+pub fn audit_warnings(audit: Audit, findings: Findings) -> List<Warning> {
+  warnings.for_audit(audit, findings)
+}
+
+// A warning in the report's words.
+pub fn describe_warning(warning: Warning) -> Text { report.describe_warning(warning) }
 
 // What goes in.
 pub type Case = core.Case
@@ -78,6 +92,11 @@ pub type Account = account.Account
 pub type Entry = account.Entry
 pub type AuditProblem = problem.AuditProblem
 pub type Period = problem.Period
+
+// The warnings.
+pub type Warning = warnings.Warning
+pub type Concern = warnings.Concern
+pub type Item = warnings.Item
 
 // The numbers.
 pub type Money = amounts.Money

@@ -1,6 +1,6 @@
 // Imports the library by its name, and so sees only what another project would.
 import json
-import royalty { Audit, AuditProblem, Case, Cost, Problem, Reason, Transfer }
+import royalty { Audit, AuditProblem, Case, Cost, Problem, Reason, Transfer, Warning }
 
 const example: [u8] = embed "../examples/red-range.json"
 const example_report: [u8] = embed "../examples/red-range.txt"
@@ -39,4 +39,25 @@ test "a caller can change an audit, and tell why one is refused" {
   given.payments.push(Transfer { date: given.as_at, amount: 1086.63 })
   expect royalty.examine(given).account.balance == 0
   expect royalty.examine(Audit { ..given, interest: [] }) fails AuditProblem.no_interest_rate(_, _)
+}
+
+test "a caller can get a case's warnings without the report" {
+  var case = json.decode_strict<Case>(example)
+  expect royalty.case_warnings(case, royalty.recalculate(case)).is_empty()
+
+  case.costs.push(case.costs[0])
+  expect royalty.case_warnings(case, royalty.recalculate(case))
+    == [Warning { concern: :repeated(:cost(case.costs[0]), 2) }]
+}
+
+test "a caller can get an audit's warnings, and put them in the report's words" {
+  var given = json.decode_strict<Audit>(example_audit)
+  given.statements.remove(0)
+  given.payments.push(given.payments[3])
+  found = royalty.audit_warnings(given, royalty.examine(given))
+  expect found.map(warning => royalty.describe_warning(warning)) == [
+    "2025-04 to 2025-06: The company may have recouped a top-up from before this audit",
+    "2025-07 to 2025-09: The company may have recouped a top-up from before this audit",
+    "Payment on 2026-01-11: 1,040.00 is entered 2 times",
+  ]
 }
