@@ -30,13 +30,13 @@ test "the price that the company used can be entered" with scenarios {
 
 // Each of these is one edit to the example.
 table Mistake    | right: Str            | wrong: Str       | message: Str {
-  misspelled_cap | "max_amount"          | "max_amuont"     | `"agreement.deductions.*": line 15: max_amuont isn't allowed here. Did you mean max_amount?`
+  misspelled_cap | "max_amount"          | "max_amuont"     | `"agreement.deductions.port": line 15: max_amuont isn't allowed here. Did you mean max_amount?`
   no_relation    | `"is_related": true,` | ""               | `"sales[1].is_related": is needed`
-  two_benchmarks | `"2026-08": 125`      | `"2026-07": 125` | `"benchmarks.*.*, line 21": appears twice`
+  two_benchmarks | `"2026-08": 125`      | `"2026-07": 125` | `"benchmarks.iron ore.2026-07, line 21": appears twice`
   no_benchmark   | `"2026-08": 125`      | `"2026-06": 125` | `sale S-2 is to a related company, and "iron ore" has no benchmark for 2026-08`
   negative_cost  | "800000"              | "-8"             | `"costs[0].claimed": must be at least 0`
   part_of_a_cent | "800000"              | "8.001"          | `"costs[0].claimed": must have at most 2 digits after the point`
-  rate_over_100  | `"percent": 3`        | `"percent": 101` | `"agreement.rates.*[2].percent, line 10": must be 0 to 100`
+  rate_over_100  | `"percent": 3`        | `"percent": 101` | `"agreement.rates.iron ore[2].percent, line 10": must be 0 to 100`
   no_rates       | `"iron ore": [`       | `"gold": [`      | `sale S-1 comes from the land, and the agreement has no rates for "iron ore"`
   unknown_area   | `["ML 207"]`          | `["ML 208"]`     | `sale S-3 comes from "ML 207", which is in neither agreement.land nor other_land`
   area_twice     | `["ML 207"]`          | `["ML 101"]`     | `"ML 101" is in both agreement.land and other_land`
@@ -329,25 +329,48 @@ test "nothing is recouped if recoup_months is left out" with scenarios {
 }
 
 // Each of these is one edit to the example audit.
-table Misreading   | right: Str                | wrong: Str                | message: Str {
-  no_such_day      | "2026-01-11"              | "2026-02-30"              | `in the payment on 2026-02-30, "payments[3].date": must be a date, such as 2026-01-02`
-  refund           | "1040"                    | "-1040"                   | `in the payment on 2026-01-11, "payments[3].amount": must be at least 0`
-  no_such_due_date | `"due": "2025-07-30"`     | `"due": "2025-06-31"`     | `in the statement for 2025-04 to 2025-06, due on 2025-06-31, "statements[1].due": must be a date, such as 2026-01-02`
-  no_such_demand   | "2026-10-30"              | "2026-11-31"              | `in the demand as at 2026-11-31, "as_at": must be a date, such as 2026-01-02`
-  no_such_month    | `"2025-06"`               | `"2025-13"`               | `in the statement for 2025-04 to 2025-13, "statements[1].to": must be a year and month, such as 2026-01`
-  no_last_month    | `"to": "2025-06",`        | ""                        | `"statements[1].to": is needed`
-  negative_price   | `"price": 60`             | `"price": -60`            | `in the statement for 2025-07 to 2025-09, "statements[2].sales[0].price": must be at least 0`
-  two_prices       | `"price": 60`             | `"price": 60, "price": 6` | `in the statement for 2025-07 to 2025-09, "statements[2].sales[0].price": appears twice`
-  misspelled       | `"company_recouped": 500` | `"company_recoupd": 500`  | `in the statement for 2025-07 to 2025-09, "statements[2]": line 33: company_recoupd isn't allowed here. Did you mean company_recouped?`
-  negative_rate    | `"percent": 12`           | `"percent": -12`          | `in the interest rate from 2026-07-01, "interest[1].percent": must be at least 0`
-  negative_months  | `"recoup_months": 6`      | `"recoup_months": -6`     | `"recoup_months": must be at least 0`
-  part_of_a_month  | `"recoup_months": 6`      | `"recoup_months": 6.5`    | `"recoup_months": must be a whole number`
+table Misreading   | right: Str                | wrong: Str                     | message: Str {
+  no_such_day      | "2026-01-11"              | "2026-02-30"                   | `in the payment on 2026-02-30, "payments[3].date": must be a date, such as 2026-01-02`
+  refund           | "1040"                    | "-1040"                        | `in the payment on 2026-01-11, "payments[3].amount": must be at least 0`
+  no_such_due_date | `"due": "2025-07-30"`     | `"due": "2025-06-31"`          | `in the statement for 2025-04 to 2025-06, due on 2025-06-31, "statements[1].due": must be a date, such as 2026-01-02`
+  no_such_demand   | "2026-10-30"              | "2026-11-31"                   | `in the demand as at 2026-11-31, "as_at": must be a date, such as 2026-01-02`
+  no_such_month    | `"2025-06"`               | `"2025-13"`                    | `in the statement for 2025-04 to 2025-13, "statements[1].to": must be a year and month, such as 2026-01`
+  no_last_month    | `"to": "2025-06",`        | ""                             | `"statements[1].to": is needed`
+  negative_price   | `"price": 60`             | `"price": -60`                 | `in the statement for 2025-07 to 2025-09, "statements[2].sales[0].price": must be at least 0`
+  two_prices       | `"price": 60`             | `"price": 60, "price": 6`      | `in the statement for 2025-07 to 2025-09, "statements[2].sales[0].price": appears twice`
+  misspelled       | `"company_recouped": 500` | `"company_recoupd": 500`       | `in the statement for 2025-07 to 2025-09, "statements[2]": line 33: company_recoupd isn't allowed here. Did you mean company_recouped?`
+  negative_rate    | `"percent": 12`           | `"percent": -12`               | `in the interest rate from 2026-07-01, "interest[1].percent": must be at least 0`
+  negative_months  | `"recoup_months": 6`      | `"recoup_months": -6`          | `"recoup_months": must be at least 0`
+  part_of_a_month  | `"recoup_months": 6`      | `"recoup_months": 6.5`         | `"recoup_months": must be a whole number`
+  two_benchmarks   | `"2025-07": 100`          | `"2025-07": 100, "2025-07": 9` | `"benchmarks.iron ore.2025-07, line 9": appears twice`
+  fine_benchmark   | `"2025-07": 100`          | `"2025-07": 1.23456`           | `"benchmarks.iron ore.2025-07, line 9": must have at most 4 digits after the point`
+  scale_from_1     | `"from_price": 0`         | `"from_price": 1`              | `"agreement.rates.iron ore, line 5": must start from a price of 0`
+  unknown_field    | `"to": "2025-06"`         | `"to": "2025-06", "titel": ""` | `in the statement for 2025-04 to 2025-06, "statements[1]": line 22: titel isn't allowed here`
 }
 
 test "a mistake in reading an audit is named by its period or date, if it has one" with scenarios {
   mistake = each(Misreading.all)
   source = example_audit.utf8_lossy().replace(mistake.right, mistake.wrong)
   expect_audit_refusal(source, mistake.message)
+}
+
+test "a cap under an unknown name is named, and isn't taken for an amount" with scenarios {
+  expect_refusal(
+    example.utf8_lossy().replace(`"max_percent_of_value": 5`, `"max_percent": 5`),
+    `"agreement.deductions.rail": line 14: max_percent isn't allowed here`,
+  )
+}
+
+test "an area or a product that looks listed is shown with its odd character" with scenarios {
+  var area = json.decode_strict<Case>(example), product = json.decode_strict<Case>(example)
+  area.sales[0].sources[0].area = "ML\u{a0}101"
+  product.sales[0].product = "iron\u{a0}ore"
+  (case, message) = each(
+    (area, `"ML<U+00A0>101", which is in neither agreement.land nor other_land`),
+    (product, `the land, and the agreement has no rates for "iron<U+00A0>ore"`),
+  )
+
+  expect_refusal(json.encode(case), "sale S-1 comes from {message}")
 }
 
 // The terms and the sale that the case and the audit below share.
