@@ -373,6 +373,54 @@ test "an area or a product that looks listed is shown with its odd character" wi
   expect_refusal(json.encode(case), "sale S-1 comes from {message}")
 }
 
+// No object takes this member, whether its names are fields, products, months or categories.
+test "a wrong member of any object is refused by its whole name and its line" with scenarios {
+  (file, command) = each((example, "case.json"), (example_audit, "--audit case.json"))
+  long = "a long name ".repeat(20)
+  names: List<(Text, Text)> = [
+    ("note", "note"),
+    ("max_percent", "max_percent"),
+    ("no. 2 [wet], line 1", "no. 2 [wet], line 1"),
+    ("iron\u{a0}ore\u{2011}1", "iron<U+00A0>ore<U+2011>1"),
+    (`Ulu\u1e5fu\u00a0\t\"A\"`, `Uluṟu<U+00A0><U+0009>"A"`),
+    (long, long),
+  ]
+  (written, shown) = each(names)
+  source = file.utf8_lossy()
+  at = each(List.filled_by(source.size, i => i + 1).filter(i => source[i - 1] == '{'))
+  comma = if source[at] == '}' { "" } else { "," }
+  with_case("{source[..at]}\"{written}\": true{comma}{source[at..]}", () => {
+    outcome = run_command(command)
+    expect outcome.exit_code == 1 and outcome.stdout == ""
+    expect outcome.stderr.contains(shown)
+    expect outcome.stderr.contains("line {source[..at].lines().size}")
+    expect not outcome.stderr.contains("*") and not outcome.stderr.contains("Did you mean")
+  })
+}
+
+test "a field is suggested for a slip in typing it, and not for another word" with scenarios {
+  (field, typed, is_slip) = each(
+    ("title", "titel", true),
+    ("claimed", "clamed", true),
+    ("max_amount", "maxAmount", true),
+    ("max_amount", "max-amount", true),
+    ("max_amount", "min_amount", false),
+    ("max_amount", "tax_amount", false),
+    ("max_amount", "max_amount%", false),
+    ("max_percent_of_value", "max_percent_of_cost", false),
+    ("minimum_payment", "maximum_payment", false),
+    ("is_related", "is_unrelated", false),
+    ("from_price", "to_price", false),
+    ("sales", "scales", false),
+  )
+
+  with_case(example.utf8_lossy().replace("\"{field}\"", "\"{typed}\""), () => {
+    message = run_command("case.json").stderr
+    ending: Text = if is_slip { "Did you mean {field}?\n" } else { "isn't allowed here\n" }
+    expect message.contains(typed) and message.ends_with(ending)
+  })
+}
+
 // The terms and the sale that the case and the audit below share.
 const wet_terms = `
   "title": "Wet ore", "other_land": ["X"],

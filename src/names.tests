@@ -1,4 +1,4 @@
-import ./problem { Problem }
+import ./problem { AuditProblem, Problem }
 import ./royalty { Case, recalculate }
 import ./sales { Sale }
 import ./stories { Kind, Story }
@@ -40,6 +40,13 @@ test "each refusal shows the odd characters in both names" {
     Problem.category_looks_named(a, b),
   )
   expect "{problem}".contains(`"x<U+00A0>"`) and "{problem}".contains(`"x<U+200B>"`)
+}
+
+test "no refusal has an odd character that isn't shown by its code" (
+  in_case: Problem,
+  in_audit: AuditProblem,
+) {
+  for message in ["{in_case}", "{in_audit}"] { expect quoted(message) == "\"{message}\"" }
 }
 
 test "capitals are ignored in any alphabet" {
