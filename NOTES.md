@@ -67,6 +67,9 @@
   both, a repeated sale id, a missing benchmark, a product from the land that has no rates, or a
   value or total above about 92 million billion (or 922 trillion, for a sale's quantity). That
   includes the totals partway through the bridge.
+- The refusal of an unknown field names it. It suggests a field only if what was typed has that
+  field's letters, in any order or with one left out, whatever its capitals, hyphens, underscores and
+  spaces. So "titel" gets "title", but "max_percent" and "min_amount" get nothing.
 - In a single case, a sale's month only picks its benchmark. An audit also refuses a sale that's
   outside its statement's period. Every cost is taken to be in that period, and all money to be in
   one currency.

@@ -85,8 +85,8 @@ Rather than guess what was meant, we refuse a case in which:
 - two sale ids look alike; or
 - an area of the land looks like an area of other land.
 
-The message gives both names, with a code such as `<U+00A0>` for each invisible character, unusual
-space or mark from that list.
+The message gives both names. In any refusal, a name has a code such as `<U+00A0>` for each invisible
+character, unusual space or mark from that list.
 
 **Any other difference makes a different name,** with no refusal or warning. So a cost under "rails"
 is disallowed if the agreement says "rail", and "S-1" and "S1" are two sales. That goes for:

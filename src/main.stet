@@ -1,12 +1,11 @@
 // The command, which reads a case or an audit from a JSON file and prints its report.
 import cli
 import io
-import json
 import system
 import ./audit
-import ./audit_file
+import ./reading
 import ./report
-import ./royalty { Case }
+import ./royalty
 
 // Recalculates a mining royalty, and explains each difference from the company's figure.
 data Options {
@@ -21,8 +20,7 @@ fn main() -> u8 {
   source = io.read(options.case.path()) catch e { return stop(2, "{e}") }
   if options.audit { return run_audit(source) }
 
-  // A misspelled name is refused, since skipping one could drop a cap.
-  case = json.decode_strict<Case>(source) catch e { return stop(1, "{e}") }
+  case = reading.read_case(source) catch e { return stop(1, "{e}") }
   result = royalty.recalculate(case) catch e { return stop(1, "{e}") }
 
   io.write_stdout(report.write(case, result)) catch e { return report_lost(e) }
@@ -31,7 +29,7 @@ fn main() -> u8 {
 }
 
 fn run_audit(source: [u8]) -> u8 {
-  given = audit_file.read(source) catch e { return stop(1, "{e}") }
+  given = reading.read_audit(source) catch e { return stop(1, "{e}") }
   findings = audit.examine(given) catch e { return stop(1, "{e}") }
 
   io.write_stdout(report.write_audit(given, findings)) catch e { return report_lost(e) }

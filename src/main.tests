@@ -1,7 +1,9 @@
 // These tests run the real main on a simulated machine.
+import json
 import server/scenarios { CommandResult, run_command }
 import ./amounts { Amount }
 import ./audit { Audit }
+import ./royalty { Case }
 import ./sales { Sale }
 import ./sample_audits { base_audit }
 import ./samples { rail_case, rail_case_with }
@@ -41,6 +43,8 @@ table Mistake    | right: Str            | wrong: Str       | message: Str {
   unknown_area   | `["ML 207"]`          | `["ML 208"]`     | `sale S-3 comes from "ML 207", which is in neither agreement.land nor other_land`
   area_twice     | `["ML 207"]`          | `["ML 101"]`     | `"ML 101" is in both agreement.land and other_land`
   sale_twice     | "S-3"                 | "S-1"            | "sale S-1 is listed twice"
+  broken_escape  | "marketing"           | `\ud800`         | `"costs[2].category": has half of a surrogate pair`
+  stray_comma    | "125}"                | "125,}"          | "must be JSON, but has a syntax error at line 21, column 62"
   too_large      | `"price": 110`        | `"price": 9e14`  | "the figures are too large to add up"
 }
 

@@ -64,9 +64,11 @@ pub fn alike_between(these: [Text], those: [Text]) -> (Text, Text)? {
   none
 }
 
-// Puts a name in quotes, with a code such as <U+00A0> for each invisible character, and each
-// space, dash, apostrophe or quotation mark that isn't the plain one.
-pub fn quoted(name: Str) -> Text {
+pub fn quoted(name: Str) -> Text { "\"{with_codes(name)}\"" }
+
+// Writes a code such as <U+00A0> for each invisible character, and for each space, dash, apostrophe
+// or quotation mark that isn't the plain one.
+pub fn with_codes(name: Str) -> Text {
   var shown = ""
   for c in name.chars {
     if (c != ' ' and is_blank(c)) or plain_style(c) != c {
@@ -76,7 +78,7 @@ pub fn quoted(name: Str) -> Text {
     }
   }
 
-  "\"{shown}\""
+  shown
 }
 
 // `unicode.name_key` won't do, since it keeps inner spaces and invisible characters.

@@ -1,6 +1,6 @@
 import time { Date, YearMonth }
 import ./amounts { Price, TooLarge }
-import ./names { quoted }
+import ./names { quoted, with_codes }
 
 // Why a case was refused. In each of these, a guess could give a wrong figure unnoticed.
 pub type Problem =
@@ -20,17 +20,17 @@ pub type Problem =
 pub Problem is Shown {
   fn text(self) -> Text {
     match self {
-      :unknown_area(sale, area) =>
-        "sale {sale} comes from \"{area}\", which is in neither agreement.land nor other_land"
-      :no_benchmark(sale, product, month) =>
-        "sale {sale} is to a related company, and \"{product}\" has no benchmark for {month}"
-      :no_rates(sale, product) =>
-        "sale {sale} comes from the land, and the agreement has no rates for \"{product}\""
+      :unknown_area(sale, area) => "sale {with_codes(sale)} comes from {quoted(area)}, "
+        + "which is in neither agreement.land nor other_land"
+      :no_benchmark(sale, product, month) => "sale {with_codes(sale)} is to a related company, "
+        + "and {quoted(product)} has no benchmark for {month}"
+      :no_rates(sale, product) => "sale {with_codes(sale)} comes from the land, "
+        + "and the agreement has no rates for {quoted(product)}"
       :discount_over_price(sale, discount, price) =>
-        "sale {sale} has a discount of {discount.text().without_trailing_zeros()}, "
+        "sale {with_codes(sale)} has a discount of {discount.text().without_trailing_zeros()}, "
           + "which is above its price of {price.text().without_trailing_zeros()}"
-      :area_listed_twice(area) => "\"{area}\" is in both agreement.land and other_land"
-      :sale_listed_twice(sale) => "sale {sale} is listed twice"
+      :area_listed_twice(area) => "{quoted(area)} is in both agreement.land and other_land"
+      :sale_listed_twice(sale) => "sale {with_codes(sale)} is listed twice"
       :whole_mine_and_other_land(category) =>
         "a cost of {quoted(category)} is other_land_only, so it can't have a whole_mine_cost"
       :areas_look_alike(land, other_land) =>
@@ -73,7 +73,8 @@ pub AuditProblem is Shown {
       :statement_refused(period, problem) => "in the statement for {period}, {problem}"
       :statement_too_large(period) => "in the statement for {period}, {TooLarge {}}"
       :sale_outside_period(period, sale, month) =>
-        "in the statement for {period}, sale {sale} is in {month}, which is outside that period"
+        "in the statement for {period}, sale {with_codes(sale)} is in {month}, "
+          + "which is outside that period"
       :period_backwards(period) => "the period {period} ends before it starts"
       :period_out_of_turn(period, previous) =>
         "the period {period} doesn't start the month after the previous one, {previous}"
