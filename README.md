@@ -202,15 +202,15 @@ Add this folder to your project with `stet add DIR council/royalty`, and call `r
 no files, and either returns a `Recalculation` or fails with a `Problem` or `TooLarge`.
 For an `Audit`, call `examine`, which returns its `Findings` or fails with an `AuditProblem` or
 `TooLarge`. `case_warnings` and `audit_warnings` give the [warnings](#warnings) without the report.
+Read JSON with `read_case` or `read_audit`, which fail with the command's own refusals.
 [royalty.stet](royalty.stet) lists all that you can use.
 
 ```stet
 import io
-import json
-import council/royalty { Case }
+import council/royalty
 
 fn main() {
-  case = json.decode_strict<Case>(io.read("case.json"))
+  case = royalty.read_case(io.read("case.json"))
   result = royalty.recalculate(case)
   Console.print("{result.owed} is owed")
   for warning in royalty.case_warnings(case, result) {

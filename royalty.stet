@@ -9,12 +9,17 @@ import ./src/audit as auditing
 import ./src/bridge
 import ./src/costs
 import ./src/problem
+import ./src/reading
 import ./src/recouping
 import ./src/report
 import ./src/royalty as core
 import ./src/sales
 import ./src/totals
 import ./src/warnings
+
+// These read JSON as the command does, with the same refusals.
+pub fn read_case(source: [u8]) -> Case fails Unreadable { reading.read_case(source) }
+pub fn read_audit(source: [u8]) -> Audit fails Unreadable { reading.read_audit(source) }
 
 pub fn recalculate(case: Case) -> Recalculation fails Problem | TooLarge {
   claim same as core.recalculate
@@ -76,6 +81,7 @@ pub type Difference = bridge.Difference
 pub type Reason = bridge.Reason
 pub type Problem = problem.Problem
 pub type TooLarge = amounts.TooLarge
+pub type Unreadable = reading.Unreadable
 
 // What goes into an audit.
 pub type Audit = auditing.Audit

@@ -1,6 +1,6 @@
 // Imports the library by its name, and so sees only what another project would.
 import json
-import royalty { Audit, AuditProblem, Case, Cost, Problem, Reason, Transfer, Warning }
+import royalty { Audit, AuditProblem, Case, Cost, Problem, Reason, Transfer, Unreadable, Warning }
 
 const example: [u8] = embed "../examples/red-range.json"
 const example_report: [u8] = embed "../examples/red-range.txt"
@@ -60,4 +60,14 @@ test "a caller can get an audit's warnings, and put them in the report's words" 
     "2025-07 to 2025-09: The company may have recouped a top-up from before this audit",
     "Payment on 2026-01-11: 1,040.00 is entered 2 times",
   ]
+}
+
+test "a caller can read a file as the command does, with the same refusals" {
+  expect royalty.read_case(example) == json.decode_strict<Case>(example)
+  expect royalty.read_audit(example_audit) == json.decode_strict<Audit>(example_audit)
+
+  misnamed = example.utf8_lossy().replace("max_percent_of_value", "max_percent")
+  expect royalty.read_case(misnamed) fails Unreadable {
+    message: `"agreement.deductions.rail": line 14: max_percent isn't allowed here`,
+  }
 }
