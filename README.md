@@ -286,20 +286,25 @@ fn main() {
 - Only overdue royalty earns interest, and interest never does. A company that had paid all that we
   find it owed, by each due date, is charged none.
 
-**Where the proofs stop.** They go from a `Case` to a `Recalculation`, and from an `Audit` to its
-`Findings`. They show that the code follows our reading of the brief, and can't show that a real
-agreement reads the same way, or that what was entered is true. In particular:
+**Proved,** of the [warnings](#warnings): a case or an audit has each warning just when its rule says,
+with the right period, entry and count. They're found from the finished figures, and can't change them.
+
+**Where the proofs stop.** They go from a `Case` to a `Recalculation`, from an `Audit` to its
+`Findings`, and from those to the warnings. They show that the code follows our reading of the brief,
+and can't show that a real agreement reads the same way, or that what was entered is true. In
+particular:
 - Names that are found to look alike are proved to be refused. But the comparison itself, which
-  ignores capitals, spaces and invisible characters, is only tested.
-- A cost, a source or a payment that's entered twice counts twice. If two costs give the same whole
-  mine's bill as their `whole_mine_cost`, the land can bear its share of that bill twice.
+  ignores capitals, spaces, invisible characters and the styles of marks, is only tested.
+- A cost, a source or a payment that's entered twice counts twice, with only a warning. If two costs
+  give the same whole mine's bill as their `whole_mine_cost`, the land can bear its share of it twice.
 - Recouping counts only the top-ups of the statements that are in the audit.
 
-**Only tested:** reading the file, the printed reports, the wording of reasons and refusals, the exit
-codes, the order of the cost categories, that each line's amount has the sign that its reason
-suggests, and that what a line says of a cost is true of the case. The printed totals, costs and
-bridge amounts are checked on generated cases, and a script adds up the printed bridge for 100,000
-sales. Another checks the printed account of 120,000 statements.
+**Only tested:** reading the file, the printed reports, the wording of reasons, refusals and warnings,
+the exit codes, the order of the cost categories, that the warnings are in order and each is given
+once, that each line's amount has the sign that its reason suggests, and that what a line says of a
+cost is true of the case. The printed totals, costs, bridge amounts and warnings are checked on
+generated cases, and a script adds up the printed bridge for 100,000 sales. Another checks the printed
+account of 120,000 statements.
 
 In case a claim misstates a rule, the workings, the amount owed and each line of the bridge are also
 compared with a separate model. Its generated cases have several products, months, areas and rate

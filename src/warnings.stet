@@ -8,6 +8,7 @@ import ./costs { Cost }
 import ./problem { Period }
 import ./royalty { Case, Recalculation }
 import ./sales { Sale, Source }
+import ./warning_rules as rules
 
 // Only a warning about one of an audit's statements has a period.
 pub data Warning { period: Period? = none, concern: Concern }
@@ -21,9 +22,15 @@ pub type Item =
   | whole_mine_cost(category: Text, whole: Amount)
   | payment(Transfer)
 
-pub fn for_case(case: Case, result: Recalculation) -> List<Warning> {
+pub fn for_case(case: Case, found: Recalculation) -> List<Warning> {
+  claim every warning: Warning {
+    result.has(warning)
+      == (warning.period is none
+        and rules.is_due_alone(warning.concern, case.sales, case.costs, case.agreement, found))
+  }
+
   var concerns = repeats_in(case.sales, case.costs)
-  if has_unshared_cost(case.costs, case.agreement, result) {
+  if has_unshared_cost(case.costs, case.agreement, found) {
     concerns.push(:other_land_has_no_sales)
   }
 
@@ -31,8 +38,28 @@ pub fn for_case(case: Case, result: Recalculation) -> List<Warning> {
 }
 
 pub fn for_audit(audit: Audit, findings: Findings) -> List<Warning> {
+  require findings.statements.size == audit.statements.size
+  claim every warning: Warning {
+    result.has(warning)
+      == if warning.period is some(period) {
+        any at, statement in audit.statements {
+          statement.period() == period
+            and rules.is_due_in(warning.concern, audit, statement, findings.statements[at])
+        }
+      } else {
+        rules.is_repeated_payment(warning.concern, audit)
+      }
+  }
+
   var warnings = List<Warning>()
   for at, statement in audit.statements {
+    invariant every warning: Warning {
+      warnings.has(warning) == any i in 0..at {
+        warning.period == audit.statements[i].period()
+          and rules.is_due_in(warning.concern, audit, audit.statements[i], findings.statements[i])
+      }
+    }
+
     concerns = in_statement(audit, statement, findings.statements[at])
     warnings += concerns.map(concern => Warning { period: statement.period(), concern })
   }
@@ -42,6 +69,10 @@ pub fn for_audit(audit: Audit, findings: Findings) -> List<Warning> {
 }
 
 fn in_statement(audit: Audit, statement: Statement, found: Finding) -> List<Concern> {
+  claim every concern: Concern {
+    result.has(concern) == rules.is_due_in(concern, audit, statement, found)
+  }
+
   var concerns = repeats_in(statement.sales, statement.costs)
   if may_recoup_unseen_top_up(audit, statement, found) { concerns.push(:top_up_before_audit) }
   if has_unshared_cost(statement.costs, audit.agreement, found.alone) {
@@ -63,6 +94,10 @@ fn has_unshared_cost(claimed: [Cost], terms: Agreement, result: Recalculation) -
 }
 
 fn repeats_in(sold: [Sale], claimed: [Cost]) -> List<Concern> {
+  claim every concern: Concern {
+    result.has(concern) == rules.is_repeat(concern, sold, claimed)
+  }
+
   sold.flat_map(sale => repeats(sale.sources.map(source => Item.source(sale.id, source))))
     + repeats(claimed.map(cost_item))
 }
@@ -75,7 +110,21 @@ fn cost_item(cost: Cost) -> Item {
 
 // In the order of their first entries.
 fn repeats(items: [Item]) -> List<Concern> {
+  claim every concern: Concern {
+    result.has(concern)
+      == (concern is :repeated(item, times)
+        and times > 1
+        and times == items.count(each => each == item))
+  }
+
   var counts = Map<Item, Int>()
-  for item in items { counts.increment(item) }
+  for at, item in items {
+    invariant every seen: Item {
+      (counts.get(seen) else 0) == items[..at].count(each => each == seen)
+    }
+
+    counts.increment(item)
+  }
+
   counts.filter_map((item, times) => if times > 1 { Concern.repeated(item, times) } else { none })
 }
