@@ -51,3 +51,16 @@ code=0
 "$PROGRAM" pasted.json > report 2> error || code=$?
 [ "$code" = 1 ] && [ ! -s report ] && grep -qF '"S1" and "s 1" look alike' error ||
   { echo "ids that look alike exited with $code: $(cat error)"; exit 1; }
+
+# Every sale has its source entered twice, which is no reason to refuse the case.
+sed 's/"other", "quantity": 7/"east", "quantity": 10/' case.json > repeated.json
+"$PROGRAM" repeated.json > report
+lines=$(grep -c ': 10 from east is entered 2 times$' report || true)
+[ "$lines" = "${SALES:-100000}" ] || { echo "$lines sales have a warning"; exit 1; }
+
+# The last cost has an unknown field.
+sed "s/\"fee ${SALES:-100000}\"/&, \"note\": 1/" case.json > noted.json
+code=0
+"$PROGRAM" noted.json > report 2> error || code=$?
+[ "$code" = 1 ] && [ ! -s report ] && grep -qF "note isn't allowed here" error ||
+  { echo "an unknown field exited with $code: $(cat error)"; exit 1; }
