@@ -1,11 +1,11 @@
 # Notes
 
 ## Open questions
-1. **Should a quality discount ever take a related company's sale below its benchmark?** A discount
-   is meant to lower the price at which any sale is valued, but rule 1 forbids going below the
-   benchmark. We keep rule 1: the discount comes off the invoiced price, and the benchmark stays the
-   floor. Otherwise the company could set its own value by giving a discount to itself. But a related
-   shipment that really was wet or below grade is then valued as if it met the benchmark's grade.
+1. **Should the warning of a top-up from before the audit last longer than `recoup_months`?** Say that
+   it's 6, and two quarters are each topped up by 400, which the company rightly recoups in the third
+   and the fourth. An audit that starts with the second recoups its 400 in the third. It then demands
+   400 for the fourth, with no warning, since that ends nine months after the month before the audit.
+   We warn only when the rule says, and README.md gives this limit.
 
 ## Rules that must always hold
 1. A sale to a related company is never valued below its benchmark, whatever its discount.
@@ -86,5 +86,5 @@
 - An audit is too large if a statement is, or if any of these is above about 92 million billion: a
   company's figure plus what it recouped, the total royalty, interest or payments, the daily
   interest, or the balance on any date.
-- A mistake in an audit's agreement that would refuse any case is given with the first statement's
-  period.
+- A mistake that's found while reading an audit's agreement has no period. One that's found later,
+  such as two categories that look alike, is given with the first statement's period.

@@ -25,7 +25,7 @@ Bridge
 
 The [whole report](examples/red-range.txt) goes on to show the workings. The command exits with 1 if
 the case has a mistake, 2 if the arguments are wrong or the file can't be read, and 3 if the report
-couldn't be written.
+couldn't be written. Input that only might be a mistake gets a [warning](#warnings) in the report.
 
 For a dispute over several statements, an [audit](#auditing-several-statements) adds recouping,
 payments and interest, and works out the demand.
@@ -41,8 +41,9 @@ has the smaller rules.
 - **Deductions are spread over the sales by value,** which matters when sales have different rates.
 - **A whole mine's cost is shared by value.** The land bears its share of the value of the mine's
   sales, since tonnes of one product and ounces of another can't be added.
-- **The minimum payment is a floor for one statement.** An unused deduction never carries forward,
-  and a top-up does only in an audit that has `recoup_months`.
+- **A cap's amount and the minimum payment apply to each statement, whatever its length.** Yearly
+  caps aren't supported: one that's entered with quarterly statements is given every quarter. An
+  unused deduction never carries forward, and a top-up does only in an audit that has `recoup_months`.
 - **There are no credit notes.** A negative sale or cost is refused, so enter the final figures of
   the one that it corrects.
 - **A correct top-up to the minimum is listed,** as two lines that cancel: the company's and ours.
