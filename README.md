@@ -89,8 +89,8 @@ Rather than guess what was meant, we refuse a case in which:
 The message gives both names. In any refusal, a name has a code such as `<U+00A0>` for each invisible
 character, unusual space or mark from that list.
 
-**Any other difference makes a different name,** with no refusal or warning. So a cost under "rails"
-is disallowed if the agreement says "rail", and "S-1" and "S1" are two sales. That goes for:
+**Any other difference makes a different name.** So a cost under "rails" is disallowed if the
+agreement says "rail", and "S-1" and "S1" are two sales, with no warning. That goes for:
 - a misspelling, or a hyphen that's missing, moved or typed as a space. A soft hyphen (U+00AD) or a
   Symbol font's (U+F02D) is invisible, and so counts as missing;
 - a mark that isn't listed above, such as a prime (U+2032) or an accent (U+00B4) for an apostrophe;
@@ -181,9 +181,8 @@ first entries:
 | Costs with the same category and `whole_mine_cost`, whatever was claimed, or identical costs that have none | Cost port: the whole mine's 400,000.00 is entered 2 times<br>Cost rail: 800,000.00 is entered 3 times |
 | Payments with the same date and amount | Payment on 2026-01-11: 1,040.00 is entered 2 times |
 
-Only exact repeats are found. There's no warning if the name, figure or date differs at all, if a cost
-is repeated in another statement, or if a sale is entered again under another id or in another
-statement.
+There's no warning if a part that has to be the same differs at all, if a cost is repeated in another
+statement, or if a sale is entered again under another id or in another statement.
 
 **"The company may have recouped a top-up from before this audit"** is given for each statement in
 which the company recouped more than we do, if its period ends at most `recoup_months` after the month
