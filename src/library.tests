@@ -1,23 +1,18 @@
 // Imports the library by its name, and so sees only what another project would.
-import json
 import royalty { Audit, AuditProblem, Case, Cost, Problem, Reason, Transfer, Unreadable, Warning }
-
-const example: [u8] = embed "../examples/red-range.json"
-const example_report: [u8] = embed "../examples/red-range.txt"
-const example_audit: [u8] = embed "../examples/audit.json"
-const example_audit_report: [u8] = embed "../examples/audit.txt"
+import ./examples { example_audit, example_case }
 
 test "a caller can read a case, and get the figure, the reasons and the report" {
-  case = json.decode_strict<Case>(example)
+  case = example_case()
   result = royalty.recalculate(case)
   expect result.owed == 336_319.44
   expect result.differences[0].reason == Reason.related_price("S-2", 90, 125)
   expect royalty.describe(result.differences[3].reason) == "Cost rail: 125,000.00 is over its cap"
-  expect royalty.write_report(case, result) == example_report.utf8_lossy()
+  expect royalty.write_report(case, result) == examples.case_report
 }
 
 test "a caller can change a case, and tell why one is refused" {
-  case = json.decode_strict<Case>(example)
+  case = example_case()
   rail = Cost { category: "rail", claimed: 135_000 }
   expect royalty.recalculate(Case { ..case, costs: [rail] }).owed == 358_875
   expect royalty.recalculate(Case { ..case, other_land: [] }) fails Problem.unknown_area(
@@ -27,22 +22,22 @@ test "a caller can change a case, and tell why one is refused" {
 }
 
 test "a caller can read an audit, and get the balance, the reasons and the report" {
-  given = json.decode_strict<Audit>(example_audit)
+  given = example_audit()
   findings = royalty.examine(given)
   expect findings.account.balance == 1086.63
   expect findings.statements[1].differences[0].reason == Reason.company_recouped(1000)
-  expect royalty.write_audit_report(given, findings) == example_audit_report.utf8_lossy()
+  expect royalty.write_audit_report(given, findings) == examples.audit_report
 }
 
 test "a caller can change an audit, and tell why one is refused" {
-  var given = json.decode_strict<Audit>(example_audit)
+  var given = example_audit()
   given.payments.push(Transfer { date: given.as_at, amount: 1086.63 })
   expect royalty.examine(given).account.balance == 0
   expect royalty.examine(Audit { ..given, interest: [] }) fails AuditProblem.no_interest_rate(_, _)
 }
 
 test "a caller can get a case's warnings without the report" {
-  var case = json.decode_strict<Case>(example)
+  var case = example_case()
   expect royalty.case_warnings(case, royalty.recalculate(case)).is_empty()
 
   case.costs.push(case.costs[0])
@@ -51,7 +46,7 @@ test "a caller can get a case's warnings without the report" {
 }
 
 test "a caller can get an audit's warnings, and put them in the report's words" {
-  var given = json.decode_strict<Audit>(example_audit)
+  var given = example_audit()
   given.statements.remove(0)
   given.payments.push(given.payments[3])
   found = royalty.audit_warnings(given, royalty.examine(given))
@@ -63,10 +58,10 @@ test "a caller can get an audit's warnings, and put them in the report's words" 
 }
 
 test "a caller can read a file as the command does, with the same refusals" {
-  expect royalty.read_case(example) == json.decode_strict<Case>(example)
-  expect royalty.read_audit(example_audit) == json.decode_strict<Audit>(example_audit)
+  expect royalty.read_case(examples.case_json) == example_case()
+  expect royalty.read_audit(examples.audit_json) == example_audit()
 
-  misnamed = example.utf8_lossy().replace("max_percent_of_value", "max_percent")
+  misnamed = examples.case_json.replace("max_percent_of_value", "max_percent")
   expect royalty.read_case(misnamed) fails Unreadable {
     message: `"agreement.deductions.rail": line 14: max_percent isn't allowed here`,
   }

@@ -7,24 +7,20 @@ import ./royalty { Case }
 import ./sales { Sale }
 import ./sample_audits { base_audit }
 import ./samples { rail_case, rail_case_with }
-
-const example: [u8] = embed "../examples/red-range.json"
-const example_report: [u8] = embed "../examples/red-range.txt"
-const example_audit: [u8] = embed "../examples/audit.json"
-const example_audit_report: [u8] = embed "../examples/audit.txt"
+import ./examples { example_case }
 
 fn with_case(case: Str, scene: fn()) {
   scenarios.run(main, autostart: false, files: [("case.json", case)], scene)
 }
 
 test "the example's report is printed" with scenarios {
-  with_case(example.utf8_lossy(), () => {
-    expect run_command("case.json") == CommandResult { stdout: example_report.utf8_lossy() }
+  with_case(examples.case_json, () => {
+    expect run_command("case.json") == CommandResult { stdout: examples.case_report }
   })
 }
 
 test "the price that the company used can be entered" with scenarios {
-  case = example.utf8_lossy().replace(`40000, "percent"`, `40000, "price": 108, "percent"`)
+  case = examples.case_json.replace(`40000, "percent"`, `40000, "price": 108, "percent"`)
   with_case(case, () => {
     expect run_command("case.json").stdout.contains("Sale S-2: the price should be 125, not 108\n")
   })
@@ -50,7 +46,7 @@ table Mistake    | right: Str            | wrong: Str       | message: Str {
 
 test "a mistake in the case is named, and no figure is printed" with scenarios {
   mistake = each(Mistake.all)
-  with_case(example.utf8_lossy().replace(mistake.right, mistake.wrong), () => {
+  with_case(examples.case_json.replace(mistake.right, mistake.wrong), () => {
     expect run_command("case.json")
       == CommandResult { exit_code: 1, stderr: "royalty: {mistake.message}\n" }
   })
@@ -89,7 +85,7 @@ test "a field that the figure depends on can't be left out" {
   )
 
   // Unlike the command's reader, this one skips the renamed field.
-  without = example.utf8_lossy().replace(field, `"_` + field[1..])
+  without = examples.case_json.replace(field, `"_` + field[1..])
   expect refused_at<Case>(without) == path
 }
 
@@ -156,7 +152,7 @@ test "a stray space doesn't take a sale off the land" with scenarios {
 
 // The example, with its port cost renamed.
 fn with_port_as(named: Str, entered: Str) -> Text {
-  example.utf8_lossy().replace(`"port":`, "\"{named}\":").replace(`"port",`, "\"{entered}\",")
+  examples.case_json.replace(`"port":`, "\"{named}\":").replace(`"port",`, "\"{entered}\",")
 }
 
 test "a pasted hyphen, apostrophe or symbol doesn't get a named cost disallowed" with scenarios {
@@ -173,13 +169,13 @@ test "a pasted hyphen, apostrophe or symbol doesn't get a named cost disallowed"
 }
 
 test "a pasted hyphen doesn't get a sale counted twice" with scenarios {
-  var case = json.decode_strict<Case>(example)
+  var case = example_case()
   case.sales.push(Sale { ..case.sales[0], id: "S\u{2011}1" })
   expect_refusal(json.encode(case), `the sale ids "S-1" and "S<U+2011>1" look alike`)
 }
 
 test "a pasted dash doesn't list our land as someone else's" with scenarios {
-  var case = json.decode_strict<Case>(example)
+  var case = example_case()
   case.agreement.land.push("ML-9")
   case.other_land.push("ML\u{2013}9")
   expect_refusal(
@@ -191,12 +187,12 @@ test "a pasted dash doesn't list our land as someone else's" with scenarios {
 test "a hyphen may be pasted every time, or be in another place" with scenarios {
   case = each(
     with_port_as("ship\u{2011}loading", "ship\u{2011}loading"),
-    example.utf8_lossy().replace("S-1", "S-1-12").replace("S-2", "S-11-2"),
+    examples.case_json.replace("S-1", "S-1-12").replace("S-2", "S-11-2"),
   )
 
   with_case(case, () => {
     // The summary is the example's, and the bridge comes straight after it.
-    expect run_command("case.json").stdout.lines()[..6] == example_report.utf8_lossy().lines()[..6]
+    expect run_command("case.json").stdout.lines()[..6] == examples.case_report.lines()[..6]
   })
 }
 
@@ -271,15 +267,15 @@ test "a whole mine's cost may say that it isn't only other land's" with scenario
 }
 
 test "the example audit's report is printed" with scenarios {
-  with_case(example_audit.utf8_lossy(), () => {
-    expect run_command("--audit case.json")
-      == CommandResult { stdout: example_audit_report.utf8_lossy() }
+  with_case(examples.audit_json, () => {
+    expect run_command("--audit case.json") == CommandResult { stdout: examples.audit_report }
   })
 }
 
 test "an audit isn't taken for a case, nor a case for an audit" with scenarios {
-  (source, command) = each((example_audit, "case.json"), (example, "--audit case.json"))
-  with_case(source.utf8_lossy(), () => {
+  (source, command) =
+    each((examples.audit_json, "case.json"), (examples.case_json, "--audit case.json"))
+  with_case(source, () => {
     outcome = run_command(command)
     expect outcome.exit_code == 1 and outcome.stdout == ""
   })
@@ -321,11 +317,11 @@ test "a field that the demand depends on can't be left out" {
     (`"as_at"`, "as_at"),
   )
 
-  expect refused_at<Audit>(example_audit.utf8_lossy().replace(field, `"_` + field[1..])) == path
+  expect refused_at<Audit>(examples.audit_json.replace(field, `"_` + field[1..])) == path
 }
 
 test "nothing is recouped if recoup_months is left out" with scenarios {
-  with_case(example_audit.utf8_lossy().replace(`"recoup_months": 6,`, ""), () => {
+  with_case(examples.audit_json.replace(`"recoup_months": 6,`, ""), () => {
     outcome = run_command("--audit case.json")
     expect outcome.stdout.contains("Total royalty owed   10,000.00\n")
     expect not outcome.stdout.contains("earlier top-ups")
@@ -354,19 +350,19 @@ table Misreading   | right: Str                | wrong: Str                     
 
 test "a mistake in reading an audit is named by its period or date, if it has one" with scenarios {
   mistake = each(Misreading.all)
-  source = example_audit.utf8_lossy().replace(mistake.right, mistake.wrong)
+  source = examples.audit_json.replace(mistake.right, mistake.wrong)
   expect_audit_refusal(source, mistake.message)
 }
 
 test "a cap under an unknown name is named, and isn't taken for an amount" with scenarios {
   expect_refusal(
-    example.utf8_lossy().replace(`"max_percent_of_value": 5`, `"max_percent": 5`),
+    examples.case_json.replace(`"max_percent_of_value": 5`, `"max_percent": 5`),
     `"agreement.deductions.rail": line 14: max_percent isn't allowed here`,
   )
 }
 
 test "an area or a product that looks listed is shown with its odd character" with scenarios {
-  var area = json.decode_strict<Case>(example), product = json.decode_strict<Case>(example)
+  var area = example_case(), product = example_case()
   area.sales[0].sources[0].area = "ML\u{a0}101"
   product.sales[0].product = "iron\u{a0}ore"
   (case, message) = each(
@@ -379,7 +375,8 @@ test "an area or a product that looks listed is shown with its odd character" wi
 
 // No object takes this member, whether its names are fields, products, months or categories.
 test "a wrong member of any object is refused by its whole name and its line" with scenarios {
-  (file, command) = each((example, "case.json"), (example_audit, "--audit case.json"))
+  (source, command) =
+    each((examples.case_json, "case.json"), (examples.audit_json, "--audit case.json"))
   long = "a long name ".repeat(20)
   names: List<(Text, Text)> = [
     ("note", "note"),
@@ -390,7 +387,6 @@ test "a wrong member of any object is refused by its whole name and its line" wi
     (long, long),
   ]
   (written, shown) = each(names)
-  source = file.utf8_lossy()
   at = each(List.filled_by(source.size, i => i + 1).filter(i => source[i - 1] == '{'))
   comma = if source[at] == '}' { "" } else { "," }
   with_case("{source[..at]}\"{written}\": true{comma}{source[at..]}", () => {
@@ -418,7 +414,7 @@ test "a field is suggested for a slip in typing it, and not for another word" wi
     ("sales", "scales", false),
   )
 
-  with_case(example.utf8_lossy().replace("\"{field}\"", "\"{typed}\""), () => {
+  with_case(examples.case_json.replace("\"{field}\"", "\"{typed}\""), () => {
     message = run_command("case.json").stderr
     ending: Text = if is_slip { "Did you mean {field}?\n" } else { "isn't allowed here\n" }
     expect message.contains(typed) and message.ends_with(ending)
@@ -547,12 +543,12 @@ test "only the land's sale has a line for its discount, in a case or an audit" w
 
 test "discounts of 0 leave a report as it was" with scenarios {
   (source, command, printed) = each(
-    (example, "case.json", example_report),
-    (example_audit, "--audit case.json", example_audit_report),
+    (examples.case_json, "case.json", examples.case_report),
+    (examples.audit_json, "--audit case.json", examples.audit_report),
   )
 
-  with_case(source.utf8_lossy().replace(`"sources"`, `"discount": 0, "sources"`), () => {
-    expect run_command(command) == CommandResult { stdout: printed.utf8_lossy() }
+  with_case(source.replace(`"sources"`, `"discount": 0, "sources"`), () => {
+    expect run_command(command) == CommandResult { stdout: printed }
   })
 }
 

@@ -1,11 +1,8 @@
-import json
 import ./sample_audits { base_audit, payment, year_audit }
 import ./sales { Sale }
 import ./samples { case_of, cost, date, sale }
 import ./stories { Story }
-
-const example: [u8] = embed "../examples/red-range.json"
-const example_report: [u8] = embed "../examples/red-range.txt"
+import ./examples { example_case }
 
 fn report_on(case: Case) -> Text { write(case, royalty.recalculate(case)) }
 
@@ -22,9 +19,7 @@ fn figure(word: Str?) -> Money {
 
 fn last_figure(line: Str) -> Money { figure(line.words().last()) }
 
-test "the example's report" {
-  expect report_on(json.decode_strict<Case>(example)) == example_report.utf8_lossy()
-}
+test "the example's report" { expect report_on(example_case()) == examples.case_report }
 
 test "an overstated figure is called that, and its difference is negative" {
   report = report_on(case_of([], company_royalty: 123_456))

@@ -1,4 +1,3 @@
-import json
 import ./amounts { Amount, Money, Units }
 import ./audit { Audit, Statement }
 import ./costs { Cost }
@@ -8,9 +7,7 @@ import ./sales { Sale, Source }
 import ./sample_audits { base_audit, month, payment, year_audit }
 import ./samples { case_of, cost }
 import ./stories
-
-const example: [u8] = embed "../examples/red-range.json"
-const example_audit: [u8] = embed "../examples/audit.json"
+import ./examples { example_audit, example_case }
 
 // The lines of the report's warnings, which have to come straight after its summary.
 fn warnings_in(written: Str) -> List<Text> {
@@ -41,32 +38,32 @@ fn expect_balance(given: Audit, balance: Money, warned: [Text]) {
 }
 
 test "a source that's entered twice counts twice, with a warning" {
-  var case = json.decode_strict<Case>(example)
+  var case = example_case()
   case.sales[0].sources.push(case.sales[0].sources[0])
   expect_owed(case, 470_436.73, ["Sale S-1: 50,000 from ML 101 is entered 2 times"])
 }
 
 test "a cost that's entered three times has one warning" {
-  var case = json.decode_strict<Case>(example)
+  var case = example_case()
   case.costs += [cost("rail", 800_000), cost("rail", 800_000)]
   expect_owed(case, 336_319.44, ["Cost rail: 800,000.00 is entered 3 times"])
 }
 
 test "a whole mine's cost that's entered twice has a warning, whatever was claimed" {
-  var case = json.decode_strict<Case>(example)
+  var case = example_case()
   case.costs[1].claimed = 250_000
   case.costs.insert(2, cost("port", 150_000, whole_mine_cost: 400_000))
   expect_owed(case, 333_634.26, ["Cost port: the whole mine's 400,000.00 is entered 2 times"])
 }
 
 test "a payment that's entered twice counts twice, with a warning" {
-  var given = json.decode_strict<Audit>(example_audit)
+  var given = example_audit()
   given.payments.push(given.payments[3])
   expect_balance(given, -40, ["Payment on 2026-01-11: 1,040.00 is entered 2 times"])
 }
 
 test "a statement's warning is led by its period" {
-  var given = json.decode_strict<Audit>(example_audit)
+  var given = example_audit()
   half = Source { area: "ML 101", quantity: 500 }
   given.statements[2].sales[0].sources = [half, half]
   expect_balance(given, 1086.63, [
@@ -78,7 +75,7 @@ const top_up_line = "The company may have recouped a top-up from before this aud
 
 test "an audit that starts after a top-up warns for as long as that could be recouped" {
   (months, count) = each((Int.max_value(), 2), (6, 2), (5, 1), (3, 1), (2, 0), (0, 0))
-  var given = Audit { ..json.decode_strict<Audit>(example_audit), recoup_months: months }
+  var given = Audit { ..example_audit(), recoup_months: months }
   given.statements.remove(0)
   given.payments.remove(0)
   lines = ["2025-04 to 2025-06: {top_up_line}", "2025-07 to 2025-09: {top_up_line}"]
@@ -103,7 +100,7 @@ test "that warning misses a company whose older top-up let it keep a newer one f
 const other_land_line = "Other land has no sales value, so it bears none of the whole mine's costs"
 
 test "leaving out other land's sales gets a warning, if there's a whole mine's cost" {
-  var case = json.decode_strict<Case>(example)
+  var case = example_case()
   case.sales[2].sources.remove(1)
   expect_owed(case, 333_634.26, [other_land_line])
 
@@ -112,7 +109,7 @@ test "leaving out other land's sales gets a warning, if there's a whole mine's c
 }
 
 test "so does discounting them to nothing" {
-  var case = json.decode_strict<Case>(example)
+  var case = example_case()
   elsewhere = case.sales[2].sources.remove(1)
   case.sales.push(Sale { ..case.sales[2], id: "S-4", sources: [elsewhere], reported: none })
   expect_owed(case, 336_319.44, [])
