@@ -3,6 +3,7 @@ import json
 import server/scenarios { CommandResult, run_command }
 import ./amounts { Amount }
 import ./audit { Audit }
+import ./printed
 import ./royalty { Case }
 import ./sales { Sale }
 import ./sample_audits { base_audit }
@@ -99,8 +100,8 @@ fn expect_refusal(case: Str, message: Str) {
 // The lines are those of the bridge, from the company's figure to what's owed.
 fn expect_bridge(case: Str, lines: [Text]) {
   with_case(case, () => {
-    sections = run_command("case.json").stdout.split_text("\n\n").list()
-    expect sections[1].lines()[1..].map(line => Text(line.trim())) == lines
+    bridge = printed.lines_under(run_command("case.json").stdout, "Bridge")
+    expect bridge.map(line => Text(line.trim())) == lines
   })
 }
 
@@ -462,8 +463,8 @@ fn wet_audit(discount: Str = "4", due: Str = "2026-10-30") -> Text {
 // The rows are some of the report's, without their padding.
 fn expect_rows(command: Str, source: Str, rows: [Text]) {
   with_case(source, () => {
-    printed = run_command(command).stdout.lines().map(line => line.words().list().join(" "))
-    for row in rows { expect printed.has(row) }
+    lines = run_command(command).stdout.lines().map(line => line.words().list().join(" "))
+    for row in rows { expect lines.has(row) }
   })
 }
 
@@ -542,13 +543,13 @@ test "only the land's sale has a line for its discount, in a case or an audit" w
 }
 
 test "discounts of 0 leave a report as it was" with scenarios {
-  (source, command, printed) = each(
+  (source, command, written) = each(
     (examples.case_json, "case.json", examples.case_report),
     (examples.audit_json, "--audit case.json", examples.audit_report),
   )
 
   with_case(source.replace(`"sources"`, `"discount": 0, "sources"`), () => {
-    expect run_command(command) == CommandResult { stdout: printed }
+    expect run_command(command) == CommandResult { stdout: written }
   })
 }
 

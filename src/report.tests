@@ -1,3 +1,4 @@
+import ./printed { Section }
 import ./sample_audits { base_audit, payment, year_audit }
 import ./sales { Sale }
 import ./samples { case_of, cost, date, sale }
@@ -5,13 +6,6 @@ import ./stories { Story }
 import ./examples { example_case }
 
 fn report_on(case: Case) -> Text { write(case, royalty.recalculate(case)) }
-
-// That section has its own tests.
-fn without_warnings(report: Str) -> Text {
-  report.split_text("\n\n")
-    .filter(section => not section.starts_with("Check before relying on this\n"))
-    .join("\n\n")
-}
 
 fn figure(word: Str?) -> Money {
   Money.read((word else "").replace(",", "").trim_prefix("+")) else panic("that isn't a figure")
@@ -65,7 +59,7 @@ test "under the table of sales, each of them that has a discount has a line" {
     Sale { ..sale(1, price: 110), discount: 20, is_related: true },
   ]))
 
-  expect report.split_text("\n\n").list()[2].lines()[1..] == [
+  expect printed.lines_under(report, "Sales from the land") == [
     "Sale  Product  Quantity     Price   Value  Rate  Royalty",
     "S1    ore             1  200.4999  200.50    5%    10.03",
     "S2    ore             1       110  110.00    5%     5.50",
@@ -79,29 +73,30 @@ test "under the table of sales, each of them that has a discount has a line" {
 test "the figures that are printed are those that were worked out" (story: Story) {
   case = story.to_case()
   result = royalty.recalculate(case)
-  written = without_warnings(write(case, result))
-  sections = written.split_text("\n\n").map(section => section.lines())
+  sections = printed.sections(printed.without_warnings(write(case, result)))
+  [headline, bridge, sold, claimed, workings] =
+    sections.map(each => each.lines) else panic("a case's report has five sections")
   gap = result.owed - case.company_royalty
   verdict = if gap > 0 { "Understated" } else if gap < 0 { "Overstated" } else { "Gap" }
-  expect sections[0][1..].map(last_figure) == [result.owed, case.company_royalty, gap.abs()]
-  expect sections[0][3].starts_with(verdict)
+  expect headline.map(last_figure) == [result.owed, case.company_royalty, gap.abs()]
+  expect headline[2].starts_with(verdict)
 
   moves = result.differences.map(difference => difference.amount)
-  bridge = sections[1][1..].map(line => figure(line.words().first()))
-  expect bridge == [Money(case.company_royalty)] + moves + [Money(result.owed)]
+  expect bridge.map(line => figure(line.words().first()))
+    == [Money(case.company_royalty)] + moves + [Money(result.owed)]
 
   totals = result.totals
   listed = result.sales.filter(valued => valued.on_land is not none).map(valued => valued.sale)
-  expect sections[2][2..2 + listed.size].sum(last_figure) == totals.gross_royalty
-  expect sections[2][2 + listed.size..].map(line => Text(line.cut(':').0))
+  expect sold[1..1 + listed.size].sum(last_figure) == totals.gross_royalty
+  expect sold[1 + listed.size..].map(line => Text(line.cut(':').0))
     == listed.filter(each => each.discount > 0).map(each => "Sale {each.id}")
-  expect sections[3][2..].sum(last_figure) == result.deductions.before_overall_cap
+  expect claimed[1..].sum(last_figure) == result.deductions.before_overall_cap
   for at, category in result.deductions.categories {
-    expect sections[3][2 + at].words().list()[1..].map(word => figure(word))
+    expect claimed[1 + at].words().list()[1..].map(word => figure(word))
       == [category.claimed, category.on_land, category.allowed]
   }
 
-  expect sections[4][1..].map(last_figure) == [
+  expect workings.map(last_figure) == [
     result.sales.sum(sale => sale.whole_value),
     totals.value,
     totals.deductions,
@@ -112,17 +107,16 @@ test "the figures that are printed are those that were worked out" (story: Story
   ]
 }
 
-fn audit_sections(given: Audit) -> List<List<Text>> {
-  written = write_audit(given, audit.examine(given))
-  written.split_text("\n\n")
-    .map(section => section.lines().map(line => line.words().list().join(" ")))
+fn audit_sections(given: Audit) -> List<Section> {
+  printed.sections(write_audit(given, audit.examine(given)))
+    .map(each => Section { ..each, lines: printed.unpadded(each.lines) })
 }
 
 test "an audit's report has the demand, the statements and the account" {
   sections = audit_sections(year_audit())
   expect sections.size == 3 + 4 * 5
-  expect sections[0] == [
-    "Base",
+  expect sections[0].heading == "Base"
+  expect sections[0].lines == [
     "As at 2026-10-30",
     "Total royalty owed 14,000.00",
     "Total interest 495.14",
@@ -131,13 +125,13 @@ test "an audit's report has the demand, the statements and the account" {
     "Of which interest 485.06",
     "Daily interest 1.65",
   ]
-  expect sections[1][2..] == [
+  expect sections[1].lines[1..] == [
     "2025-01 to 2025-03 2,000.00 2,000.00 0.00 0.00",
     "2025-04 to 2025-06 3,000.00 3,400.00 +400.00 0.00",
     "2025-07 to 2025-09 3,000.00 4,000.00 +1,000.00 1,000.00",
     "2025-10 to 2025-12 5,000.00 4,600.00 -400.00 400.00",
   ]
-  expect sections[2][5..] == [
+  expect sections[2].lines[4..] == [
     "2025-10-30 92 10% 400.00 10.08 4,000.00 3,000.00 1,410.08",
     "2026-01-30 92 10% 1,410.08 35.54 4,600.00 0.00 6,045.62",
     "2026-10-30 273 10% 6,010.08 449.52 0.00 0.00 6,495.14",
@@ -149,12 +143,12 @@ test "a negative balance is called overpaid, and a time before the first rate ha
   var given = Audit { ..base_audit(), payments: [payment("2025-04-01", 12_000)] }
   given.interest[0].from = date("2025-04-30")
   sections = audit_sections(given)
-  expect sections[0][5..]
+  expect sections[0].lines[4..]
     == ["Overpaid by 2,000.00", "Of which interest 0.00", "Daily interest 0.00"]
-  expect sections[2][3] == "2025-04-30 29 - 0.00 0.00 2,000.00 0.00 -10,000.00"
+  expect sections[2].lines[2] == "2025-04-30 29 - 0.00 0.00 2,000.00 0.00 -10,000.00"
 
   given.payments[0].amount = 10_000
-  expect audit_sections(given)[0][5] == "Balance 0.00"
+  expect audit_sections(given)[0].lines[4] == "Balance 0.00"
 }
 
 test "a statement with no recouping has its usual report, headed by its period" (story: Story) {
@@ -177,10 +171,10 @@ test "a statement with no recouping has its usual report, headed by its period" 
     as_at: date("2028-01-01"),
   }
 
-  usual = without_warnings(report_on(case))
+  usual = printed.without_warnings(report_on(case))
   expect write_audit(given, audit.examine(given)).ends_with("\n\n" + usual)
 }
 
 test "an audit's title can't forge a line" {
-  expect audit_sections(Audit { ..base_audit(), title: "x\nBalance 0.00" })[0].size == 8
+  expect audit_sections(Audit { ..base_audit(), title: "x\nBalance 0.00" })[0].lines.size == 7
 }

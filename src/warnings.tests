@@ -1,6 +1,7 @@
 import ./amounts { Amount, Money, Units }
 import ./audit { Audit, Statement }
 import ./costs { Cost }
+import ./printed
 import ./report
 import ./royalty { Case }
 import ./sales { Sale, Source }
@@ -9,22 +10,12 @@ import ./samples { case_of, cost }
 import ./stories
 import ./examples { example_audit, example_case }
 
-// The lines of the report's warnings, which have to come straight after its summary.
-fn warnings_in(written: Str) -> List<Text> {
-  heading = "Check before relying on this"
-  if not written.contains(heading) { return [] }
-
-  lines = written.split_text("\n\n").list()[1].lines()
-  expect lines[0] == heading and lines.size > 1 and written.count(heading) == 1
-  lines[1..].map(line => Text(line))
-}
-
 fn Case.printed_warnings(self) -> List<Text> {
-  warnings_in(report.write(self, royalty.recalculate(self)))
+  printed.warnings(report.write(self, royalty.recalculate(self)))
 }
 
 fn Audit.printed_warnings(self) -> List<Text> {
-  warnings_in(report.write_audit(self, audit.examine(self)))
+  printed.warnings(report.write_audit(self, audit.examine(self)))
 }
 
 fn expect_owed(case: Case, owed: Amount, warned: [Text]) {
