@@ -1,7 +1,6 @@
 import ./amounts { Percentage }
+import ./sample_audits { transfer }
 import ./samples { date }
-
-fn on(day: Str, amount: Amount) -> Transfer { Transfer { date: date(day), amount } }
 
 fn rate(day: Str, percent: YearlyPercent) -> InterestRate {
   InterestRate { from: date(day), percent }
@@ -12,31 +11,32 @@ fn at_ten_percent(charges: [Transfer], payments: [Transfer], as_at: Str) -> Acco
 }
 
 test "a leap year earns 366 days of interest" {
-  expect at_ten_percent([on("2028-01-01", 3650)], [], "2029-01-01").interest == 366
+  expect at_ten_percent([transfer("2028-01-01", 3650)], [], "2029-01-01").interest == 366
 }
 
 test "a payment clears interest first, and what's left of the interest earns nothing" {
-  account = at_ten_percent([on("2025-01-01", 1000)], [on("2026-01-01", 30)], "2027-01-01")
+  account =
+    at_ten_percent([transfer("2025-01-01", 1000)], [transfer("2026-01-01", 30)], "2027-01-01")
   expect account.entries.map(entry => entry.interest) == [0, 100, 100]
   expect (account.balance, account.unpaid_interest) == (1170, 170)
 }
 
 test "an excess earns nothing, and meets later charges" {
-  charges = [on("2025-01-01", 1000), on("2026-01-01", 1000)]
-  account = at_ten_percent(charges, [on("2024-01-01", 1500)], "2027-01-01")
+  charges = [transfer("2025-01-01", 1000), transfer("2026-01-01", 1000)]
+  account = at_ten_percent(charges, [transfer("2024-01-01", 1500)], "2027-01-01")
   expect account.entries.map(entry => entry.balance) == [-1500, -500, 500, 550]
   expect account.entries.map(entry => entry.percent) == [none, none, some(10), some(10)]
 }
 
 test "a rate that starts on the last date sets only the daily interest, and a later one nothing" {
   rates = [rate("2025-01-01", 10), rate("2026-01-01", 20), rate("2026-01-02", 30)]
-  account = draw_up([on("2025-01-01", 3650)], [], rates, date("2026-01-01"))
+  account = draw_up([transfer("2025-01-01", 3650)], [], rates, date("2026-01-01"))
   expect (account.entries.size, account.interest, account.daily_interest) == (2, 365, 2)
 }
 
 test "the largest balance is worked out, and a larger one or a larger total is refused" {
-  most = on("2025-01-01", Money.units(Int.max_value()))
-  cent = on(each("2025-01-01", "2025-01-02"), 0.01)
+  most = transfer("2025-01-01", Money.units(Int.max_value()))
+  cent = transfer(each("2025-01-01", "2025-01-02"), 0.01)
   expect at_ten_percent([most], [], "2025-01-01").balance == most.amount
   expect at_ten_percent([], [most], "2025-01-01").balance == -most.amount
   expect at_ten_percent([most], [], "2025-01-02") fails TooLarge {}

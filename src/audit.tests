@@ -1,6 +1,6 @@
 import ./amounts { Money }
 import ./bridge { Reason }
-import ./sample_audits { base_audit, month, payment, recouped_audit, year_audit }
+import ./sample_audits { base_audit, month, transfer, recouped_audit, year_audit }
 import ./samples { date }
 
 fn Findings.owed(self) -> List<Amount> { @statements.map(finding => finding.owed) }
@@ -72,7 +72,7 @@ test "a minimum of 0 replaces the agreement's too" {
 
 test "a late payment and a new rate each start a stretch of interest" {
   var audit = base_audit()
-  audit.payments.insert(0, payment("2026-01-11", 1040))
+  audit.payments.insert(0, transfer("2026-01-11", 1040))
   audit.interest.push(InterestRate { from: date("2026-07-01"), percent: 12 })
   found = examine(audit)
   expect found.earnings() == [(73, 2000, 40), (171, 1000, 46.85), (121, 1000, 39.78)]
@@ -81,18 +81,18 @@ test "a late payment and a new rate each start a stretch of interest" {
 
 test "interest that's left unpaid for years earns nothing" {
   var audit = Audit { ..base_audit(), as_at: date("2028-10-30") }
-  audit.payments.push(payment("2026-01-11", 10))
+  audit.payments.push(transfer("2026-01-11", 10))
   found = examine(audit)
   expect found.earnings() == [(73, 2000, 40), (1023, 2000, 560.55)]
   expect found.demand() == (2590.55, 590.55, 0.55)
 }
 
 test "a payment in advance meets the charges until it runs out" {
-  enough = examine(Audit { ..base_audit(), payments: [payment("2025-04-01", 12_000)] })
+  enough = examine(Audit { ..base_audit(), payments: [transfer("2025-04-01", 12_000)] })
   expect enough.account.interest == 0
   expect enough.demand() == (-2000, 0, 0)
 
-  short = examine(Audit { ..base_audit(), payments: [payment("2025-04-01", 9000)] })
+  short = examine(Audit { ..base_audit(), payments: [transfer("2025-04-01", 9000)] })
   expect (short.account.interest, short.account.balance) == (100, 1100)
 }
 
@@ -152,7 +152,7 @@ test "a statement that would be refused alone is named" {
 
 test "a due date or a payment after the demand is refused" {
   var audit = base_audit()
-  audit.payments.insert(0, payment("2026-10-31", 1))
+  audit.payments.insert(0, transfer("2026-10-31", 1))
   expect refusal(audit) == "the payment on 2026-10-31 is after as_at, 2026-10-30"
 
   early = Audit { ..base_audit(), as_at: date("2025-10-29"), payments: base_audit().payments[..2] }
@@ -188,7 +188,7 @@ test "a due date may be that last day, however long the month is" {
 }
 
 test "a payment may come before its period has begun" {
-  found = examine(Audit { ..base_audit(), payments: [payment("2024-12-01", 10_000)] })
+  found = examine(Audit { ..base_audit(), payments: [transfer("2024-12-01", 10_000)] })
   expect found.demand() == (0, 0, 0)
 }
 

@@ -42,7 +42,7 @@ type Window = Int where 0 <= it <= 12
 type Cents = Int where 0 <= it <= 20
 type Periods = List<(Length, Cents, Cents)> where it.size <= 40
 
-// The model keeps each credit apart, as the ticket does.
+// The model keeps each credit apart, and uses the oldest first. The code only keeps their total.
 test "recouping matches a list of credits" (periods: Periods, months: Window) {
   var statements = List<Standing>(), expected = List<Int>(), credits = List<(Int, Int)>(), end = 0
   for (length, royalty, minimum) in periods {

@@ -1,5 +1,5 @@
 import ./printed { Section }
-import ./sample_audits { base_audit, payment, year_audit }
+import ./sample_audits { base_audit, transfer, year_audit }
 import ./sales { Sale }
 import ./samples { case_of, cost, date, sale }
 import ./stories { Story }
@@ -140,7 +140,7 @@ test "an audit's report has the demand, the statements and the account" {
 }
 
 test "a negative balance is called overpaid, and a time before the first rate has none" {
-  var given = Audit { ..base_audit(), payments: [payment("2025-04-01", 12_000)] }
+  var given = Audit { ..base_audit(), payments: [transfer("2025-04-01", 12_000)] }
   given.interest[0].from = date("2025-04-30")
   sections = audit_sections(given)
   expect sections[0].lines[4..]

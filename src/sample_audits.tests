@@ -8,7 +8,7 @@ import ./sales { Reported, Sale }
 import ./samples { date }
 
 pub fn month(text: Str) -> YearMonth { YearMonth.parse(text) else panic("that isn't a month") }
-pub fn payment(day: Str, amount: Amount) -> Transfer { Transfer { date: date(day), amount } }
+pub fn transfer(day: Str, amount: Amount) -> Transfer { Transfer { date: date(day), amount } }
 
 // It has one sale, in its first month, which the company reported in full at 5%.
 fn quarter(from: Str, due: Str, quantity: Quantity, price: Price, stated: Amount) -> Statement {
@@ -48,9 +48,9 @@ pub fn base_audit() -> Audit {
       third,
     ],
     payments: [
-      payment("2025-04-30", 2000),
-      payment("2025-07-30", 3000),
-      payment("2025-10-30", 3000),
+      transfer("2025-04-30", 2000),
+      transfer("2025-07-30", 3000),
+      transfer("2025-10-30", 3000),
     ],
     interest: [InterestRate { from: date("2025-01-01"), percent: 10 }],
     as_at: date("2026-10-30"),

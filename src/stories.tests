@@ -60,8 +60,10 @@ pub data Deal {
   valued_at: Quote?,
 }
 
-pub type Served = land | whole_mine(Cents) | other_land
-pub data Bill { kind: Kind, claimed: Cents, served: Served }
+// A test that needs bills to repeat can draw their sums from a smaller range than a story's.
+pub type Served<Sum: Plain> = land | whole_mine(Sum) | other_land
+pub data BillOf<Sum: Plain> { kind: Kind, claimed: Sum, served: Served<Sum> }
+pub type Bill = BillOf<Cents>
 
 pub data Story {
   // By product.
@@ -130,17 +132,17 @@ fn Deal.to_sale(self) -> Sale {
   }
 }
 
-fn Bill.to_cost(self) -> Cost {
-  plain = cost(@kind.name, money(@claimed))
+pub fn BillOf.to_cost(self, amount: fn(Sum) -> Amount) -> Cost {
+  plain = cost(@kind.name, amount(@claimed))
   match @served {
     :land => plain
-    :whole_mine(cents) => Cost { ..plain, whole_mine_cost: money(cents) }
+    :whole_mine(whole) => Cost { ..plain, whole_mine_cost: amount(whole) }
     :other_land => Cost { ..plain, other_land_only: true }
   }
 }
 
 pub fn Story.to_case(self) -> Case {
-  bills = @bills.map(bill => bill.to_cost())
+  bills = @bills.map(bill => bill.to_cost(money))
   Case {
     ..case_of(@deals.map(deal => deal.to_sale()), bills, money(@stated)),
     agreement: Agreement {

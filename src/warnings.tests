@@ -1,11 +1,10 @@
 import ./amounts { Amount, Money, Units }
 import ./audit { Audit, Statement }
-import ./costs { Cost }
 import ./printed
 import ./report
 import ./royalty { Case }
 import ./sales { Sale, Source }
-import ./sample_audits { base_audit, month, payment, year_audit }
+import ./sample_audits { base_audit, month, transfer, year_audit }
 import ./samples { case_of, cost }
 import ./stories
 import ./examples { example_audit, example_case }
@@ -113,11 +112,7 @@ test "so does discounting them to nothing" {
 type Few = Int where 0 <= it <= 2
 type Area = east | west | other
 type Lots = List<(Area, Few)> where it.size > 0
-
-// The agreement doesn't name fines.
-type Kind = freight | port | fines
-type Served = land | whole_mine(Few) | other_land
-data Bill { kind: Kind, claimed: Few, served: Served }
+type Bill = stories.BillOf<Few>
 data Entries { sales: List<Lots>, bills: List<Bill> }
 
 data Filing { entries: Entries, more_months: Few, minimum: Few, company_recouped: Few }
@@ -127,15 +122,6 @@ data Dispute { filings: Filings, recoup_months: Window, payments: List<(Few, Few
 
 fn amount(whole: Few) -> Amount { stories.money(whole * 100) }
 
-fn Bill.to_cost(self) -> Cost {
-  plain = cost(@kind.name, amount(@claimed))
-  match @served {
-    :land => plain
-    :whole_mine(whole) => Cost { ..plain, whole_mine_cost: amount(whole) }
-    :other_land => Cost { ..plain, other_land_only: true }
-  }
-}
-
 fn Entries.to_case(self) -> Case {
   sold = @sales.map(lots => Sale {
     ..samples.sale(1, price: 50),
@@ -144,7 +130,7 @@ fn Entries.to_case(self) -> Case {
     }),
   })
 
-  case_of(sold, @bills.map(bill => bill.to_cost()))
+  case_of(sold, @bills.map(bill => bill.to_cost(amount)))
 }
 
 fn Dispute.to_audit(self) -> Audit {
@@ -172,7 +158,7 @@ fn Dispute.to_audit(self) -> Audit {
     other_land: ["other"],
     statements,
     recoup_months: @recoup_months,
-    payments: @payments.map(((day, paid)) => payment("2025-11-1{day}", amount(paid))),
+    payments: @payments.map(((day, paid)) => transfer("2025-11-1{day}", amount(paid))),
     as_at: from.last_day(),
   }
 }
@@ -205,8 +191,9 @@ fn Entries.repeats(self) -> List<Text> {
   })
 }
 
+// The sample agreement names only freight and port.
 fn Entries.unshared_costs(self) -> List<Text> {
-  is_shared = @bills.any(bill => bill.kind is not :fines and bill.served is :whole_mine(_))
+  is_shared = @bills.any(bill => bill.kind is :freight | :port and bill.served is :whole_mine(_))
   other_sold = @sales.any(lots => lots.any(((area, tonnes)) => area is :other and tonnes > 0))
   if is_shared and not other_sold { [other_land_line] } else { [] }
 }
