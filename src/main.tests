@@ -8,23 +8,16 @@ import ./royalty { Case }
 import ./sales { Sale }
 import ./sample_audits { base_audit }
 import ./samples { rail_case, rail_case_with }
+import ./command { Input, expect_bridge, expect_refusal, report_on }
 import ./examples { example_case }
 
-fn with_case(case: Str, scene: fn()) {
-  scenarios.run(main, autostart: false, files: [("case.json", case)], scene)
-}
-
 test "the example's report is printed" with scenarios {
-  with_case(examples.case_json, () => {
-    expect run_command("case.json") == CommandResult { stdout: examples.case_report }
-  })
+  expect report_on(:case_json(examples.case_json)) == examples.case_report
 }
 
 test "the price that the company used can be entered" with scenarios {
   case = examples.case_json.replace(`40000, "percent"`, `40000, "price": 108, "percent"`)
-  with_case(case, () => {
-    expect run_command("case.json").stdout.contains("Sale S-2: the price should be 125, not 108\n")
-  })
+  expect report_on(:case_json(case)).contains("Sale S-2: the price should be 125, not 108\n")
 }
 
 // Each of these is one edit to the example.
@@ -47,14 +40,12 @@ table Mistake    | right: Str            | wrong: Str       | message: Str {
 
 test "a mistake in the case is named, and no figure is printed" with scenarios {
   mistake = each(Mistake.all)
-  with_case(examples.case_json.replace(mistake.right, mistake.wrong), () => {
-    expect run_command("case.json")
-      == CommandResult { exit_code: 1, stderr: "royalty: {mistake.message}\n" }
-  })
+  source = examples.case_json.replace(mistake.right, mistake.wrong)
+  expect_refusal(:case_json(source), mistake.message)
 }
 
 test "a missing file or argument exits with 2" with scenarios {
-  with_case("", () => {
+  scenarios.run(main, autostart: false, () => {
     expect run_command("x")
       == CommandResult { exit_code: 2, stderr: "royalty: \"x\": no such file or folder\n" }
     expect run_command("").exit_code == 2
@@ -90,23 +81,8 @@ test "a field that the figure depends on can't be left out" {
   expect refused_at<Case>(without) == path
 }
 
-fn expect_refusal(case: Str, message: Str) {
-  with_case(case, () => {
-    expect run_command("case.json")
-      == CommandResult { exit_code: 1, stderr: "royalty: {message}\n" }
-  })
-}
-
-// The lines are those of the bridge, from the company's figure to what's owed.
-fn expect_bridge(case: Str, lines: [Text]) {
-  with_case(case, () => {
-    bridge = printed.lines_under(run_command("case.json").stdout, "Bridge")
-    expect bridge.map(line => Text(line.trim())) == lines
-  })
-}
-
 test "a statement with its names spelled exactly has no differences" with scenarios {
-  expect_bridge(rail_case, ["4,500.00  Company's figure", "4,500.00  Amount owed"])
+  expect_bridge(:case_json(rail_case), ["4,500.00  Company's figure", "4,500.00  Amount owed"])
 }
 
 test "a category that only looks like the agreement's is refused" with scenarios {
@@ -118,21 +94,21 @@ test "a category that only looks like the agreement's is refused" with scenarios
   )
 
   expect_refusal(
-    rail_case.replace(`"category": "rail"`, "\"category\": \"{pasted}\""),
+    :case_json(rail_case.replace(`"category": "rail"`, "\"category\": \"{pasted}\"")),
     "a cost's category \"{shown}\" looks like the agreement's \"rail\", but isn't the same",
   )
 }
 
 test "so is a category whose stray space is in the agreement" with scenarios {
   expect_refusal(
-    rail_case.replace(`"rail": {}`, `"rail ": {}`),
+    :case_json(rail_case.replace(`"rail": {}`, `"rail ": {}`)),
     `a cost's category "rail" looks like the agreement's "rail ", but isn't the same`,
   )
 }
 
 test "a stray space doesn't give a category's cap twice" with scenarios {
   expect_refusal(
-    rail_case.replace(`"rail": {}`, `"rail": {}, "rail ": {}`),
+    :case_json(rail_case.replace(`"rail": {}`, `"rail": {}, "rail ": {}`)),
     `the agreement's categories "rail" and "rail " look alike`,
   )
 }
@@ -140,13 +116,13 @@ test "a stray space doesn't give a category's cap twice" with scenarios {
 test "a sale that's pasted twice isn't counted twice" with scenarios {
   var case = json.decode_strict<Case>(rail_case)
   case.sales.push(Sale { ..case.sales[0], id: "s-1 " })
-  expect_refusal(json.encode(case), `the sale ids "S-1" and "s-1 " look alike`)
+  expect_refusal(:case(case), `the sale ids "S-1" and "s-1 " look alike`)
 }
 
 test "a stray space doesn't take a sale off the land" with scenarios {
   case = rail_case.replace(`["B"]`, `["B", "A "]`)
   expect_refusal(
-    case.replace(`"area": "A"`, each(`"area": "A"`, `"area": "A "`)),
+    :case_json(case.replace(`"area": "A"`, each(`"area": "A"`, `"area": "A "`))),
     `the area "A" in agreement.land looks like "A " in other_land`,
   )
 }
@@ -164,7 +140,7 @@ test "a pasted hyphen, apostrophe or symbol doesn't get a named cost disallowed"
   )
 
   expect_refusal(
-    with_port_as(named, pasted),
+    :case_json(with_port_as(named, pasted)),
     "a cost's category \"{shown}\" looks like the agreement's \"{named}\", but isn't the same",
   )
 }
@@ -172,7 +148,7 @@ test "a pasted hyphen, apostrophe or symbol doesn't get a named cost disallowed"
 test "a pasted hyphen doesn't get a sale counted twice" with scenarios {
   var case = example_case()
   case.sales.push(Sale { ..case.sales[0], id: "S\u{2011}1" })
-  expect_refusal(json.encode(case), `the sale ids "S-1" and "S<U+2011>1" look alike`)
+  expect_refusal(:case(case), `the sale ids "S-1" and "S<U+2011>1" look alike`)
 }
 
 test "a pasted dash doesn't list our land as someone else's" with scenarios {
@@ -180,7 +156,7 @@ test "a pasted dash doesn't list our land as someone else's" with scenarios {
   case.agreement.land.push("ML-9")
   case.other_land.push("ML\u{2013}9")
   expect_refusal(
-    json.encode(case),
+    :case(case),
     `the area "ML-9" in agreement.land looks like "ML<U+2013>9" in other_land`,
   )
 }
@@ -191,18 +167,19 @@ test "a hyphen may be pasted every time, or be in another place" with scenarios 
     examples.case_json.replace("S-1", "S-1-12").replace("S-2", "S-11-2"),
   )
 
-  with_case(case, () => {
-    // The summary is the example's, and the bridge comes straight after it.
-    expect run_command("case.json").stdout.lines()[..6] == examples.case_report.lines()[..6]
-  })
+  // The summary is the example's, and the bridge comes straight after it.
+  expect report_on(:case_json(case)).lines()[..6] == examples.case_report.lines()[..6]
 }
 
 test "a misspelled category is a different name" with scenarios {
-  expect_bridge(rail_case_with([`{"category": "rails", "claimed": 10000}`], stated: 4500), [
-    "4,500.00  Company's figure",
-    "+500.00  Cost rails: 10,000.00 isn't named in the agreement",
-    "5,000.00  Amount owed",
-  ])
+  expect_bridge(
+    :case_json(rail_case_with([`{"category": "rails", "claimed": 10000}`], stated: 4500)),
+    [
+      "4,500.00  Company's figure",
+      "+500.00  Cost rails: 10,000.00 isn't named in the agreement",
+      "5,000.00  Amount owed",
+    ],
+  )
 }
 
 test "categories that the agreement doesn't name may look alike" with scenarios {
@@ -211,7 +188,7 @@ test "categories that the agreement doesn't name may look alike" with scenarios 
     `{"category": "Fee", "claimed": 1000}`,
     `{"category": "fee", "claimed": 1000}`,
   ]
-  expect_bridge(rail_case_with(costs, stated: 4400), [
+  expect_bridge(:case_json(rail_case_with(costs, stated: 4400)), [
     "4,400.00  Company's figure",
     "+50.00  Cost Fee: 1,000.00 isn't named in the agreement",
     "+50.00  Cost fee: 1,000.00 isn't named in the agreement",
@@ -225,7 +202,7 @@ test "a cost that served only other land is said to belong to it" with scenarios
   case = rail_case_with([`{"category": "rail", "claimed": 10000}`, spur], stated: 4200)
   nothing_from_b = case.replace(`, {"area": "B", "quantity": 3000}`, "")
   b_not_listed = nothing_from_b.replace(`["B"]`, "[]")
-  expect_bridge(each(case, nothing_from_b, b_not_listed), [
+  expect_bridge(:case_json(each(case, nothing_from_b, b_not_listed)), [
     "4,200.00  Company's figure",
     "+300.00  Cost rail: 6,000.00 belongs to other land",
     "4,500.00  Amount owed",
@@ -233,10 +210,8 @@ test "a cost that served only other land is said to belong to it" with scenarios
 }
 
 test "such a cost is claimed, but isn't in the land's share" with scenarios {
-  with_case(rail_case_with([`{"category": "rail", "claimed": 10000}`, spur], stated: 4200), () => {
-    expect run_command("case.json").stdout
-      .contains("rail      16,000.00     10,000.00  10,000.00\n")
-  })
+  case = rail_case_with([`{"category": "rail", "claimed": 10000}`, spur], stated: 4200)
+  expect report_on(:case_json(case)).contains("rail      16,000.00     10,000.00  10,000.00\n")
 }
 
 test "it joins its category's line for other land, and uses none of the cap" with scenarios {
@@ -247,7 +222,7 @@ test "it joins its category's line for other land, and uses none of the cap" wit
     `{"category": "camp", "claimed": 2000, "other_land_only": true}`,
   ]
   case = rail_case_with(costs, stated: 3350).replace(`"rail": {}`, `"rail": {"max_amount": 8000}`)
-  expect_bridge(case, [
+  expect_bridge(:case_json(case), [
     "3,350.00  Company's figure",
     "+200.00  Cost rail: 4,000.00 is over what the whole mine spent",
     "+900.00  Cost rail: 18,000.00 belongs to other land",
@@ -259,39 +234,29 @@ test "it joins its category's line for other land, and uses none of the cap" wit
 
 test "a cost can't have served both the whole mine and only other land" with scenarios {
   case = rail_case.replace("10000", `10000, "whole_mine_cost": 40000, "other_land_only": true`)
-  expect_refusal(case, `a cost of "rail" is other_land_only, so it can't have a whole_mine_cost`)
+  expect_refusal(
+    :case_json(case),
+    `a cost of "rail" is other_land_only, so it can't have a whole_mine_cost`,
+  )
 }
 
 test "a whole mine's cost may say that it isn't only other land's" with scenarios {
   case = rail_case.replace("10000", `10000, "whole_mine_cost": 40000, "other_land_only": false`)
-  expect_bridge(case, ["4,500.00  Company's figure", "4,500.00  Amount owed"])
+  expect_bridge(:case_json(case), ["4,500.00  Company's figure", "4,500.00  Amount owed"])
 }
 
 test "the example audit's report is printed" with scenarios {
-  with_case(examples.audit_json, () => {
-    expect run_command("--audit case.json") == CommandResult { stdout: examples.audit_report }
-  })
+  expect report_on(:audit_json(examples.audit_json)) == examples.audit_report
 }
 
 test "an audit isn't taken for a case, nor a case for an audit" with scenarios {
-  (source, command) =
-    each((examples.audit_json, "case.json"), (examples.case_json, "--audit case.json"))
-  with_case(source, () => {
-    outcome = run_command(command)
-    expect outcome.exit_code == 1 and outcome.stdout == ""
-  })
-}
-
-fn expect_audit_refusal(source: Str, message: Str) {
-  with_case(source, () => {
-    expect run_command("--audit case.json")
-      == CommandResult { exit_code: 1, stderr: "royalty: {message}\n" }
-  })
+  outcome = command.run(each(:case_json(examples.audit_json), :audit_json(examples.case_json)))
+  expect outcome.exit_code == 1 and outcome.stdout == ""
 }
 
 test "an audit with a mistake exits with 1, and has no report" with scenarios {
-  expect_audit_refusal(
-    json.encode(Audit { ..base_audit(), benchmarks: Map() }),
+  expect_refusal(
+    :audit(Audit { ..base_audit(), benchmarks: Map() }),
     "in the statement for 2025-07 to 2025-09, sale S-1 is to a related company, "
       + `and "ore" has no benchmark for 2025-07`,
   )
@@ -300,7 +265,7 @@ test "an audit with a mistake exits with 1, and has no report" with scenarios {
 test "an audit with no statements is refused" with scenarios {
   source = json.encode(base_audit())
   statements = json.parse(source).at("statements").json()
-  expect_audit_refusal(source.replace(statements, "[]"), `"statements": can't be empty`)
+  expect_refusal(:audit_json(source.replace(statements, "[]")), `"statements": can't be empty`)
 }
 
 test "a field that the demand depends on can't be left out" {
@@ -322,11 +287,9 @@ test "a field that the demand depends on can't be left out" {
 }
 
 test "nothing is recouped if recoup_months is left out" with scenarios {
-  with_case(examples.audit_json.replace(`"recoup_months": 6,`, ""), () => {
-    outcome = run_command("--audit case.json")
-    expect outcome.stdout.contains("Total royalty owed   10,000.00\n")
-    expect not outcome.stdout.contains("earlier top-ups")
-  })
+  written = report_on(:audit_json(examples.audit_json.replace(`"recoup_months": 6,`, "")))
+  expect written.contains("Total royalty owed   10,000.00\n")
+  expect not written.contains("earlier top-ups")
 }
 
 // Each of these is one edit to the example audit.
@@ -352,12 +315,12 @@ table Misreading   | right: Str                | wrong: Str                     
 test "a mistake in reading an audit is named by its period or date, if it has one" with scenarios {
   mistake = each(Misreading.all)
   source = examples.audit_json.replace(mistake.right, mistake.wrong)
-  expect_audit_refusal(source, mistake.message)
+  expect_refusal(:audit_json(source), mistake.message)
 }
 
 test "a cap under an unknown name is named, and isn't taken for an amount" with scenarios {
   expect_refusal(
-    examples.case_json.replace(`"max_percent_of_value": 5`, `"max_percent": 5`),
+    :case_json(examples.case_json.replace(`"max_percent_of_value": 5`, `"max_percent": 5`)),
     `"agreement.deductions.rail": line 14: max_percent isn't allowed here`,
   )
 }
@@ -371,13 +334,13 @@ test "an area or a product that looks listed is shown with its odd character" wi
     (product, `the land, and the agreement has no rates for "iron<U+00A0>ore"`),
   )
 
-  expect_refusal(json.encode(case), "sale S-1 comes from {message}")
+  expect_refusal(:case(case), "sale S-1 comes from {message}")
 }
 
 // No object takes this member, whether its names are fields, products, months or categories.
 test "a wrong member of any object is refused by its whole name and its line" with scenarios {
-  (source, command) =
-    each((examples.case_json, "case.json"), (examples.audit_json, "--audit case.json"))
+  is_audit = each(false, true)
+  source = if is_audit { examples.audit_json } else { examples.case_json }
   long = "a long name ".repeat(20)
   names: List<(Text, Text)> = [
     ("note", "note"),
@@ -390,13 +353,12 @@ test "a wrong member of any object is refused by its whole name and its line" wi
   (written, shown) = each(names)
   at = each(List.filled_by(source.size, i => i + 1).filter(i => source[i - 1] == '{'))
   comma = if source[at] == '}' { "" } else { "," }
-  with_case("{source[..at]}\"{written}\": true{comma}{source[at..]}", () => {
-    outcome = run_command(command)
-    expect outcome.exit_code == 1 and outcome.stdout == ""
-    expect outcome.stderr.contains(shown)
-    expect outcome.stderr.contains("line {source[..at].lines().size}")
-    expect not outcome.stderr.contains("*") and not outcome.stderr.contains("Did you mean")
-  })
+  edited = "{source[..at]}\"{written}\": true{comma}{source[at..]}"
+  outcome = command.run(if is_audit { :audit_json(edited) } else { :case_json(edited) })
+  expect outcome.exit_code == 1 and outcome.stdout == ""
+  expect outcome.stderr.contains(shown)
+  expect outcome.stderr.contains("line {source[..at].lines().size}")
+  expect not outcome.stderr.contains("*") and not outcome.stderr.contains("Did you mean")
 }
 
 test "a field is suggested for a slip in typing it, and not for another word" with scenarios {
@@ -415,11 +377,10 @@ test "a field is suggested for a slip in typing it, and not for another word" wi
     ("sales", "scales", false),
   )
 
-  with_case(examples.case_json.replace("\"{field}\"", "\"{typed}\""), () => {
-    message = run_command("case.json").stderr
-    ending: Text = if is_slip { "Did you mean {field}?\n" } else { "isn't allowed here\n" }
-    expect message.contains(typed) and message.ends_with(ending)
-  })
+  source = examples.case_json.replace("\"{field}\"", "\"{typed}\"")
+  message = command.run(:case_json(source)).stderr
+  ending: Text = if is_slip { "Did you mean {field}?\n" } else { "isn't allowed here\n" }
+  expect message.contains(typed) and message.ends_with(ending)
 }
 
 // The terms and the sale that the case and the audit below share.
@@ -461,11 +422,9 @@ fn wet_audit(discount: Str = "4", due: Str = "2026-10-30") -> Text {
 }
 
 // The rows are some of the report's, without their padding.
-fn expect_rows(command: Str, source: Str, rows: [Text]) {
-  with_case(source, () => {
-    lines = run_command(command).stdout.lines().map(line => line.words().list().join(" "))
-    for row in rows { expect lines.has(row) }
-  })
+fn expect_rows(input: Input, rows: [Text]) {
+  lines = printed.unpadded(report_on(input).lines().map(line => Text(line)))
+  for row in rows { expect lines.has(row) }
 }
 
 test "a discount lowers a sale's price, and can lower its rate" with scenarios {
@@ -476,7 +435,7 @@ test "a discount lowers a sale's price, and can lower its rate" with scenarios {
     ("110", "S-1 ore 1,000 0 0.00 2% 0.00"),
   )
 
-  expect_rows("case.json", wet_case(discount), [row])
+  expect_rows(:case_json(wet_case(discount)), [row])
 }
 
 test "a company that took the discount off has no differences" with scenarios {
@@ -486,11 +445,11 @@ test "a company that took the discount off has no differences" with scenarios {
     (wet_case("110", stated: 0).replace(`1000, "percent": 3`, `1000, "percent": 2`), "0.00"),
   )
 
-  expect_bridge(case, ["{figure}  Company's figure", "{figure}  Amount owed"])
+  expect_bridge(:case_json(case), ["{figure}  Company's figure", "{figure}  Amount owed"])
 }
 
 test "a company that kept the rate from before the discount is corrected" with scenarios {
-  expect_bridge(wet_case("10.0001", stated: 3000), [
+  expect_bridge(:case_json(wet_case("10.0001", stated: 3000)), [
     "3,000.00  Company's figure",
     "-1,000.00  Sale S-1: the agreement's rate is 2%, not 3%",
     "2,000.00  Amount owed",
@@ -502,7 +461,7 @@ test "so is one that took the discount twice, or forgot it" with scenarios {
     each((102, Amount(3060), "3,060.00", "+120.00"), (110, Amount(3300), "3,300.00", "-120.00"))
 
   case = wet_case("4", stated).replace(`1000, "percent"`, "1000, \"price\": {used}, \"percent\"")
-  expect_bridge(case, [
+  expect_bridge(:case_json(case), [
     "{figure}  Company's figure",
     "{gap}  Sale S-1: the price should be 106, not {used}",
     "3,180.00  Amount owed",
@@ -524,8 +483,8 @@ fn wet_mine() -> Text {
 }
 
 test "a discount counts in the value of the whole mine's sales" with scenarios {
-  expect_rows("case.json", wet_mine(), ["Value of the whole mine's sales 200,000.00"])
-  expect_bridge(wet_mine(), [
+  expect_rows(:case_json(wet_mine()), ["Value of the whole mine's sales 200,000.00"])
+  expect_bridge(:case_json(wet_mine()), [
     "2,880.00  Company's figure",
     "+141.00  Cost port: 4,700.00 belongs to other land",
     "3,021.00  Amount owed",
@@ -533,24 +492,17 @@ test "a discount counts in the value of the whole mine's sales" with scenarios {
 }
 
 test "only the land's sale has a line for its discount, in a case or an audit" with scenarios {
-  (source, command) =
-    each((wet_case(), "case.json"), (wet_mine(), "case.json"), (wet_audit(), "--audit case.json"))
-
-  with_case(source, () => {
-    expect run_command(command).stdout.lines().filter(line => line.contains("discount"))
-      == ["Sale S-1: invoiced at 110, less a discount of 4"]
-  })
+  input: Input = each(:case_json(wet_case()), :case_json(wet_mine()), :audit_json(wet_audit()))
+  expect report_on(input).lines().filter(line => line.contains("discount"))
+    == ["Sale S-1: invoiced at 110, less a discount of 4"]
 }
 
 test "discounts of 0 leave a report as it was" with scenarios {
-  (source, command, written) = each(
-    (examples.case_json, "case.json", examples.case_report),
-    (examples.audit_json, "--audit case.json", examples.audit_report),
-  )
-
-  with_case(source.replace(`"sources"`, `"discount": 0, "sources"`), () => {
-    expect run_command(command) == CommandResult { stdout: written }
-  })
+  (plain, discounted) = (`"sources"`, `"discount": 0, "sources"`)
+  expect report_on(:case_json(examples.case_json.replace(plain, discounted)))
+    == examples.case_report
+  expect report_on(:audit_json(examples.audit_json.replace(plain, discounted)))
+    == examples.audit_report
 }
 
 test "a discount that's above the price, negative or too fine is refused" with scenarios {
@@ -560,31 +512,31 @@ test "a discount that's above the price, negative or too fine is refused" with s
     ("4.00001", `"sales[0].discount": must have at most 4 digits after the point`),
   )
 
-  expect_refusal(wet_case(discount), message)
+  expect_refusal(:case_json(wet_case(discount)), message)
 }
 
 test "a sale in an audit may have a discount, up to its price" with scenarios {
-  expect_rows("--audit case.json", wet_audit(), [
+  expect_rows(:audit_json(wet_audit()), [
     "Total royalty owed 3,180.00",
     "Total interest 318.00",
     "Balance 3,498.00",
   ])
 
-  expect_audit_refusal(
-    wet_audit("111"),
+  expect_refusal(
+    :audit_json(wet_audit("111")),
     "in the statement for 2026-07 to 2026-09, "
       + "sale S-1 has a discount of 111, which is above its price of 110",
   )
 }
 
 test "that audit may fall due on its period's last day, and no sooner" with scenarios {
-  expect_rows("--audit case.json", wet_audit(due: "2026-09-30"), [
+  expect_rows(:audit_json(wet_audit(due: "2026-09-30")), [
     "2027-10-30 395 10% 3,180.00 344.14 0.00 0.00 3,524.14",
     "Balance 3,524.14",
   ])
 
-  expect_audit_refusal(
-    wet_audit(due: "2026-09-29"),
+  expect_refusal(
+    :audit_json(wet_audit(due: "2026-09-29")),
     "the statement for 2026-07 to 2026-09 is due on 2026-09-29, "
       + "which is before the last day of that period",
   )
