@@ -4,7 +4,7 @@ import ./agreement { Agreement, Cap, Step }
 import ./amounts { Amount, Price, Quantity }
 import ./costs { Cost }
 import ./royalty { Case }
-import ./sales { Benchmarks, Sale, Source }
+import ./sales { Benchmarks, Reported, Sale, Source }
 
 pub const july = YearMonth { year: 2026, month: 7 }
 pub const august = YearMonth { year: 2026, month: 8 }
@@ -59,26 +59,30 @@ pub fn with_minimum(case: Case, minimum_payment: Amount) -> Case {
   Case { ..case, agreement: Agreement { ..case.agreement, minimum_payment } }
 }
 
-// A correct statement, as JSON. The land has a quarter of the mine's sales, and 4,500.00 is owed.
-pub const rail_case = `
-  {
-    "title": "Rail", "company_royalty": 4500, "other_land": ["B"],
-    "agreement": {
-      "land": ["A"], "rates": {"ore": [{"from_price": 0, "percent": 5}]},
-      "deductions": {"rail": {}}, "minimum_payment": 0
+// The land, A, has a quarter of the mine's one sale, which is worth 100,000 to it and pays 5%. Only
+// rail may be deducted. With the default costs and figure, the statement is correct.
+pub fn rail_case(costs: [Cost] = [cost("rail", 10_000)], stated: Amount = 4500) -> Case {
+  Case {
+    title: "Rail",
+    company_royalty: stated,
+    agreement: Agreement {
+      land: ["A"],
+      rates: Map.of_pairs([("ore", [Step { from_price: 0, percent: 5 }])]),
+      deductions: Map.of_pairs([("rail", Cap {})]),
+      minimum_payment: 0,
     },
-    "sales": [{
-      "id": "S-1", "month": "2026-07", "product": "ore", "is_related": false, "price": 100,
-      "sources": [{"area": "A", "quantity": 1000}, {"area": "B", "quantity": 3000}],
-      "reported": {"quantity": 1000, "percent": 5}
-    }],
-    "costs": [{"category": "rail", "claimed": 10000}]
+    other_land: ["B"],
+    sales: [
+      Sale {
+        id: "S-1",
+        month: july,
+        product: "ore",
+        is_related: false,
+        price: 100,
+        sources: [Source { area: "A", quantity: 1000 }, Source { area: "B", quantity: 3000 }],
+        reported: Reported { quantity: 1000, percent: 5 },
+      },
+    ],
+    costs,
   }
-  `
-
-// The same, with these as its costs, and with this figure stated.
-pub fn rail_case_with(costs: [Text], stated: Amount) -> Text {
-  rail_case
-    .replace(`{"category": "rail", "claimed": 10000}`, costs.join(", "))
-    .replace("4500", "{stated}")
 }
