@@ -41,3 +41,9 @@ pub fn expect_bridge(input: Input, lines: [Text], warnings: [Text] = []) {
   expect printed.lines_under(report, "Bridge").map(line => Text(line.trim())) == lines
   expect printed.warnings(report) == warnings
 }
+
+// The rows are some of the report's, without their padding.
+pub fn expect_rows(input: Input, rows: [Text]) {
+  lines = report_on(input).lines().map(printed.unpadded)
+  for row in rows { expect lines.has(row) }
+}

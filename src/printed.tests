@@ -18,7 +18,7 @@ pub fn lines_under(report: Str, heading: Str) -> List<Text> {
   found[0].lines
 }
 
-pub fn unpadded(lines: [Text]) -> List<Text> { lines.map(line => line.words().list().join(" ")) }
+pub fn unpadded(line: Str) -> Text { line.words().list().join(" ") }
 
 // If there are any, they have to come straight after the summary.
 pub fn warnings(report: Str) -> List<Text> {

@@ -14,6 +14,15 @@ test "nothing is recouped if recoup_months is left out" with scenarios {
   expect not written.contains("earlier top-ups")
 }
 
+fn without_benchmarks(source: Str) -> Text {
+  source.lines().filter(line => not line.contains(`"benchmarks"`)).join("\n")
+}
+
+test "a file may leave out the benchmarks" {
+  expect read_case(without_benchmarks(examples.case_json)).benchmarks.is_empty()
+  expect read_audit(without_benchmarks(examples.audit_json)).benchmarks.is_empty()
+}
+
 // Each of these is one edit to the example case.
 table CaseMistake | right: Str            | wrong: Str       | message: Str {
   misspelled_cap  | "max_amount"          | "max_amuont"     | `"agreement.deductions.port": line 15: max_amuont isn't allowed here. Did you mean max_amount?`

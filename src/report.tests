@@ -109,7 +109,7 @@ test "the figures that are printed are those that were worked out" (story: Story
 
 fn audit_sections(given: Audit) -> List<Section> {
   printed.sections(write_audit(given, audit.examine(given)))
-    .map(each => Section { ..each, lines: printed.unpadded(each.lines) })
+    .map(each => Section { ..each, lines: each.lines.map(line => printed.unpadded(line)) })
 }
 
 test "an audit's report has the demand, the statements and the account" {

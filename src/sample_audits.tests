@@ -77,3 +77,26 @@ pub fn year_audit() -> Audit {
   audit.statements.push(quarter("2025-10", due: "2026-01-30", 1000, price: 100, stated: 5000))
   audit
 }
+
+// Its one statement is `wet_case`, which is still unpaid a year after it fell due.
+pub fn wet_audit() -> Audit {
+  case = samples.wet_case()
+  Audit {
+    title: case.title,
+    agreement: case.agreement,
+    other_land: case.other_land,
+    statements: [
+      Statement {
+        from: month("2026-07"),
+        to: month("2026-09"),
+        due: date("2026-10-30"),
+        company_royalty: case.company_royalty,
+        sales: case.sales,
+        costs: case.costs,
+      },
+    ],
+    payments: [],
+    interest: [InterestRate { from: date("2026-01-01"), percent: 10 }],
+    as_at: date("2027-10-30"),
+  }
+}

@@ -86,3 +86,30 @@ pub fn rail_case(costs: [Cost] = [cost("rail", 10_000)], stated: Amount = 4500) 
     costs,
   }
 }
+
+// The one sale is 1,000 of ore from the land, invoiced at 110 and reported at 3%. Ore pays 2%, or
+// 3% from a price of 100. With the default discount and figure, the statement is correct.
+pub fn wet_case(discount: Price = 4, stated: Amount = 3180) -> Case {
+  Case {
+    title: "Wet ore",
+    company_royalty: stated,
+    agreement: Agreement {
+      land: ["A"],
+      rates: Map.of_pairs([
+        ("ore", [Step { from_price: 0, percent: 2 }, Step { from_price: 100, percent: 3 }]),
+      ]),
+      deductions: Map(),
+      minimum_payment: 0,
+    },
+    other_land: ["X"],
+    sales: [
+      Sale {
+        ..sale(1000, price: 110, area: "A"),
+        id: "S-1",
+        discount,
+        reported: Reported { quantity: 1000, percent: 3 },
+      },
+    ],
+    costs: [],
+  }
+}
