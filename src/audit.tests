@@ -64,7 +64,7 @@ test "a statement's own minimum sets its top-up, and what it can recoup" {
   expect found.demand() == (6495.14, 485.06, 1.65)
 }
 
-test "a minimum of 0 replaces the agreement's too" {
+test "a statement's minimum of 0 replaces the agreement's" {
   var audit = base_audit()
   audit.statements[0].minimum_payment = 0
   expect examine(audit).owed() == [500, 3000, 5000]
@@ -169,7 +169,7 @@ test "a due date before the last day of its period is refused" {
       + "which is before the last day of that period"
 }
 
-test "a due date may be that last day, however long the month is" {
+test "a due date may be its period's last day, however long the month is" {
   (to, too_early, last_day) = each(
     ("2025-09", "2025-09-29", "2025-09-30"),
     ("2025-12", "2025-12-30", "2025-12-31"),

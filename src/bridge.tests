@@ -33,7 +33,7 @@ test "a sale that's left out, or put down to other land, is one difference" {
   expect lines(case_of([sold])) == [(:not_reported("S1", 10), 50)]
 }
 
-test "a mistake in the landowners' favour is listed too" {
+test "a mistake in the landowners' favour is listed" {
   sold = reported_as(sale(10, price: 100, area: "other"), 10, percent: 5)
   expect lines(case_of([sold], company_royalty: 50)) == [(:land_quantity("S1", 10, 0), -50)]
 }

@@ -21,7 +21,7 @@ test "every space and invisible character is ignored, wherever it is" {
   }
 }
 
-test "a message shows each of those by its code, apart from a plain space" {
+test "a message shows each invisible character and unusual space by its code" {
   for c in chars_with(each("White_Space", "Default_Ignorable_Code_Point", "Cc", "Cf", "Co")) {
     if c != ' ' {
       expect quoted("{c}").starts_with("\"<U+") and quoted("{c}").bytes.is_ascii()
@@ -69,7 +69,7 @@ test "every letter looks like its capital and its small form" {
   }
 }
 
-test "any other difference makes a different name" {
+test "a different letter, accent or digit, or a missing dash, makes a different name" {
   (a, b) = each(
     ("rail", "rails"),
     ("rail", "rial"),
@@ -162,7 +162,7 @@ test "a slip can't list our land as someone else's" (story: Story, slips: [Slip]
   expect owed(case) is none
 }
 
-test "no other likeness matters, and nor does a slip that's made every time" (
+test "products or areas in one list may look alike, and a slip may be made every time" (
   story: Story,
   slips: [Slip],
 ) {
@@ -199,7 +199,7 @@ test "each style of a mark looks like the plain one, and not like another mark o
   }
 }
 
-test "a message shows each style by its code, apart from the plain one" {
+test "a message shows each style of a mark by its code, apart from the plain one" {
   for at, style in each(Mark.all).styles() {
     expect quoted("{style}").starts_with("\"<U+") == (at > 0)
   }

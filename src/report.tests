@@ -13,7 +13,9 @@ fn figure(word: Str?) -> Money {
 
 fn last_figure(line: Str) -> Money { figure(line.words().last()) }
 
-test "the example's report" { expect report_on(example_case()) == examples.case_report }
+test "the example case gets the report that's kept beside it" {
+  expect report_on(example_case()) == examples.case_report
+}
 
 test "an overstated figure is called that, and its difference is negative" {
   report = report_on(case_of([], company_royalty: 123_456))
@@ -21,7 +23,7 @@ test "an overstated figure is called that, and its difference is negative" {
   expect report.contains("\n-123,456.00  The company's own workings come to 0.00\n")
 }
 
-test "the reasons that the example doesn't have" {
+test "each reason that the example doesn't have is put into words" {
   expect describe(:company_top_up(50)) == "The company topped 50.00 up to the minimum payment"
   expect describe(:not_reported("S1", 0.5))
     == "Sale S1: 0.5 came from the land, and none was reported"
@@ -45,13 +47,13 @@ test "a name can't forge a line" {
   expect not report_on(case).contains("\nForged")
 }
 
-test "nor can a discounted sale's id" {
+test "a discounted sale's id can't forge a line" {
   var case = case_of([Sale { ..sale(10, price: 100), discount: 4 }])
   case.sales[0].id = "x\nForged"
   expect not report_on(case).contains("\nForged")
 }
 
-test "under the table of sales, each of them that has a discount has a line" {
+test "each of the land's sales that has a discount has a line under the table of sales" {
   report = report_on(case_of([
     Sale { ..sale(1, price: 1200.5), discount: 1000.0001 },
     sale(1, price: 110),

@@ -72,7 +72,7 @@ test "an audit that starts after a top-up warns for as long as that could be rec
   expect_balance(given, 2777.11, lines[..count])
 }
 
-test "that warning misses a company whose older top-up let it keep a newer one for later" {
+test "there's no warning if a top-up before the audit let the company keep a newer one for later" {
   // The first two quarters are each topped up by 400, and the last two each have room for that.
   var given = year_audit()
   for at, minimum in [900, 3400, 4600, 4600] {
@@ -98,7 +98,7 @@ test "leaving out other land's sales gets a warning, if there's a whole mine's c
   expect_owed(case, 333_634.26, [])
 }
 
-test "so does discounting them to nothing" {
+test "discounting other land's sales to nothing gets a warning" {
   var case = example_case()
   elsewhere = case.sales[2].sources.remove(1)
   case.sales.push(Sale { ..case.sales[2], id: "S-4", sources: [elsewhere], reported: none })
@@ -202,7 +202,7 @@ test "a case has just the warnings that the rules give, in their order" (entries
   expect entries.to_case().printed_warnings() == entries.repeats() + entries.unshared_costs()
 }
 
-test "so does an audit" (dispute: Dispute) {
+test "an audit has just the warnings that the rules give, in their order" (dispute: Dispute) {
   given = dispute.to_audit()
   found = audit.examine(given).statements
   var lines = List<Text>(), months_audited = 0
