@@ -43,7 +43,9 @@ pub fn expect_bridge(input: Input, lines: [Text], warnings: [Text] = []) {
 }
 
 // The rows are some of the report's, without their padding.
-pub fn expect_rows(input: Input, rows: [Text]) {
-  lines = report_on(input).lines().map(printed.unpadded)
+pub fn expect_rows(input: Input, rows: [Text], warnings: [Text] = []) {
+  report = report_on(input)
+  lines = report.lines().map(printed.unpadded)
   for row in rows { expect lines.has(row) }
+  expect printed.warnings(report) == warnings
 }

@@ -1,5 +1,8 @@
 // Imports the library by its name, and so sees only what another project would.
-import royalty { Audit, AuditProblem, Case, Cost, Problem, Reason, Transfer, Unreadable, Warning }
+import json
+import royalty {
+  Audit, AuditProblem, Case, Cost, Problem, Reason, Source, Transfer, Unreadable, Warning,
+}
 import ./examples { example_audit, example_case }
 
 test "a caller can read a case, and get the figure, the reasons and the report" {
@@ -65,4 +68,34 @@ test "a caller can read a file as the command does, with the same refusals" {
   expect royalty.read_case(misnamed) fails Unreadable {
     message: `"agreement.deductions.rail": line 14: max_percent isn't allowed here`,
   }
+}
+
+test "json.decode drops a misspelled cap, which read_case and read_audit refuse" {
+  case = examples.case_json.replace("max_amount", "max_amuont")
+  expect json.decode<Case>(case).agreement.deductions.get("port") == royalty.Cap {}
+  expect royalty.read_case(case) fails Unreadable { .. }
+
+  given =
+    examples.audit_json.replace(`"deductions": {}`, `"deductions": {"port": {"max_amuont": 1}}`)
+  expect json.decode<Audit>(given).agreement.deductions.get("port") == royalty.Cap {}
+  expect royalty.read_audit(given) fails Unreadable { .. }
+}
+
+test "describe and describe_warning pass on a line break in a name, and the report doesn't" {
+  var case = example_case()
+  half = Source { area: "ML 102", quantity: 20_000 }
+  case.sales[1].id = "S-2\nX"
+  case.sales[1].sources = [half, half]
+  result = royalty.recalculate(case)
+  expect result.owed == 336_319.44
+
+  warning = "20,000 from ML 102 is entered 2 times"
+  reason = "sold to a related company at 90, below the benchmark of 125"
+  expect royalty.case_warnings(case, result).map(royalty.describe_warning)
+    == ["Sale S-2\nX: {warning}"]
+  expect royalty.describe(result.differences[0].reason) == "Sale S-2\nX: {reason}"
+
+  written = royalty.write_report(case, result)
+  for line in [warning, reason] { expect written.contains("Sale S-2\u{fffd}X: {line}\n") }
+  expect not written.contains("\nX")
 }

@@ -1,8 +1,8 @@
 // What the command does with names that only look alike. names.tests has the comparison itself.
 import server/scenarios
 import ./agreement { Cap }
-import ./command { expect_bridge, expect_refusal, report_on }
-import ./examples { example_case }
+import ./command { expect_bridge, expect_refusal, expect_rows, report_on }
+import ./examples { example_audit, example_case }
 import ./sales { Sale }
 import ./samples { cost, rail_case }
 
@@ -37,6 +37,16 @@ test "a stray space doesn't give a category's cap twice" with scenarios {
   var case = rail_case()
   case.agreement.deductions["rail "] = Cap {}
   expect_refusal(:case(case), `the agreement's categories "rail" and "rail " look alike`)
+}
+
+test "an audit whose categories look alike is refused with its first period" with scenarios {
+  var given = example_audit()
+  given.agreement.deductions = Map.of_pairs([("rail", Cap {}), ("Rail", Cap {})])
+  expect_refusal(
+    :audit(given),
+    "in the statement for 2025-01 to 2025-03, "
+      + `the agreement's categories "rail" and "Rail" look alike`,
+  )
 }
 
 test "a sale that's pasted twice isn't counted twice" with scenarios {
@@ -106,6 +116,12 @@ test "a hyphen may be pasted every time, or be in another place" with scenarios 
 
   // The summary is the example's, and the bridge comes straight after it.
   expect report_on(:case_json(case)).lines()[..6] == examples.case_report.lines()[..6]
+}
+
+test "a sale that's pasted again with a soft hyphen counts twice, with no warning" with scenarios {
+  var case = example_case()
+  case.sales.push(Sale { ..case.sales[0], id: "S\u{ad}1" })
+  expect_rows(:case(case), ["Amount owed 470,436.73"], warnings: [])
 }
 
 test "a misspelled category is a different name" with scenarios {

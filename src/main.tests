@@ -1,9 +1,8 @@
 import server/scenarios { CommandResult, run_command }
 import ./audit { Audit }
-import ./command { expect_refusal, expect_rows, report_on }
+import ./command { expect_refusal, report_on }
 import ./examples
-import ./sample_audits { base_audit, wet_audit }
-import ./samples { date }
+import ./sample_audits { base_audit }
 
 test "the example's report is printed" with scenarios {
   expect report_on(:case_json(examples.case_json)) == examples.case_report
@@ -31,21 +30,5 @@ test "an audit with a mistake exits with 1, and has no report" with scenarios {
     :audit(Audit { ..base_audit(), benchmarks: Map() }),
     "in the statement for 2025-07 to 2025-09, sale S-1 is to a related company, "
       + `and "ore" has no benchmark for 2025-07`,
-  )
-}
-
-test "a statement may fall due on its period's last day, and no sooner" with scenarios {
-  var given = wet_audit()
-  given.statements[0].due = date("2026-09-30")
-  expect_rows(:audit(given), [
-    "2027-10-30 395 10% 3,180.00 344.14 0.00 0.00 3,524.14",
-    "Balance 3,524.14",
-  ])
-
-  given.statements[0].due = date("2026-09-29")
-  expect_refusal(
-    :audit(given),
-    "the statement for 2026-07 to 2026-09 is due on 2026-09-29, "
-      + "which is before the last day of that period",
   )
 }

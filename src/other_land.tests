@@ -3,10 +3,13 @@ import json
 import server/scenarios
 import ./agreement { Cap }
 import ./amounts { Amount }
-import ./command { expect_bridge, expect_refusal, report_on }
+import ./command { expect_bridge, expect_refusal, expect_rows, report_on }
 import ./costs { Cost }
+import ./examples { example_case }
 import ./royalty { Case }
-import ./samples { cost, rail_case }
+import ./sales { Sale }
+import ./sample_audits { month }
+import ./samples { cost, rail_case, sale }
 
 fn other_lands(category: Str, claimed: Amount) -> Cost {
   Cost { category, claimed, other_land_only: true }
@@ -61,4 +64,27 @@ test "a whole mine's cost may say that it isn't only other land's" with scenario
   source = json.encode(rail_case([cost("rail", 10_000, whole_mine_cost: 40_000)]))
   expect source.contains(`"other_land_only":false`)
   expect_bridge(:case_json(source), ["4,500.00  Company's figure", "4,500.00  Amount owed"])
+}
+
+test "a related sale from other land needs a benchmark, which sets its share of costs"
+    with scenarios {
+  var case = example_case()
+  case.sales.push(Sale {
+    ..sale(10_000, price: 100, area: "ML 207"),
+    id: "S-4",
+    month: month("2026-09"),
+    product: "iron ore",
+    is_related: true,
+  })
+
+  expect_refusal(
+    :case(case),
+    `sale S-4 is to a related company, and "iron ore" has no benchmark for 2026-09`,
+  )
+
+  case.sales[3].month = month("2026-08")
+  expect_rows(:case(case), [
+    "Amount owed 336,842.53",
+    "+3,208.27 Cost port: 119,480.52 belongs to other land",
+  ])
 }

@@ -73,6 +73,21 @@ test "a mistake in reading an audit is named by its period or date, if it has on
   expect_refusal(:audit_json(source), mistake.message)
 }
 
+test "a mistake in reading an audit's agreement has no period" with scenarios {
+  source =
+    examples.audit_json.replace(`"deductions": {}`, `"deductions": {"rail": {"max_amount": -1}}`)
+  expect_refusal(
+    :audit_json(source),
+    `"agreement.deductions.rail.max_amount, line 6": must be at least 0`,
+  )
+
+  // A file that's all on one line gets no line number.
+  expect_refusal(
+    :audit_json(source.replace("\n", "")),
+    `"agreement.deductions.rail.max_amount": must be at least 0`,
+  )
+}
+
 test "an audit with no statements is refused" with scenarios {
   source = json.encode(base_audit())
   statements = json.parse(source).at("statements").json()

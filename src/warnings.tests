@@ -1,5 +1,6 @@
 import ./amounts { Amount, Money, Units }
 import ./audit { Audit, Statement }
+import ./costs { Cost }
 import ./printed
 import ./report
 import ./royalty { Case }
@@ -44,6 +45,17 @@ test "a whole mine's cost that's entered twice has a warning, whatever was claim
   case.costs[1].claimed = 250_000
   case.costs.insert(2, cost("port", 150_000, whole_mine_cost: 400_000))
   expect_owed(case, 333_634.26, ["Cost port: the whole mine's 400,000.00 is entered 2 times"])
+}
+
+test "a cost of only other land isn't a repeat of one that isn't, though their warnings read alike" {
+  var case = example_case()
+  pair = [cost("rail", 0), Cost { ..cost("rail", 0), other_land_only: true }]
+  case.costs += pair
+  expect_owed(case, 336_319.44, [])
+
+  case.costs += pair
+  line: Text = "Cost rail: 0.00 is entered 2 times"
+  expect_owed(case, 336_319.44, [line, line])
 }
 
 test "a payment that's entered twice counts twice, with a warning" {
