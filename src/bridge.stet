@@ -233,6 +233,7 @@ spec fn disallowed_cents(categories: [Category]) -> Int {
 fn Bridge.correct_deductions(edit self, deductions: Deductions) {
   spec overall = deductions.before_overall_cap - deductions.allowed
   proved require deductions.only_shrink()
+  proved require disallowed_cents(deductions.categories) + overall.units <= @totals.deductions.units
   claim @has_moved(old self, 0, 0, -disallowed_cents(deductions.categories) - overall.units)
   claim @draft() == (old self).draft().corrected(rules.in_deductions(deductions))
 
@@ -246,6 +247,7 @@ fn Bridge.correct_deductions(edit self, deductions: Deductions) {
       deductions.categories[..at].flat_map(rules.in_category),
       rules.in_category(category),
     )
+    prove disallowed_cents(deductions.categories[at + 1..]) >= 0
     @correct_category(category)
   }
 
@@ -257,6 +259,7 @@ fn Bridge.correct_deductions(edit self, deductions: Deductions) {
 
 fn Bridge.correct_category(edit self, category: Category) {
   proved require category.only_shrinks()
+  proved require category.claimed - category.allowed <= @totals.deductions
   claim @has_moved(old self, 0, 0, (category.allowed - category.claimed).units)
   claim @draft() == (old self).draft().corrected(rules.in_category(category))
 
@@ -290,6 +293,7 @@ fn Bridge.rework(edit self, take reason: Reason, before: Working?, after: Workin
 }
 
 fn Bridge.disallow(edit self, take reason: Reason, amount: Amount) {
+  proved require amount <= @totals.deductions
   claim @draft() == (old self).draft().corrected(rules.overclaimed(old reason, amount))
 
   if amount > 0 {

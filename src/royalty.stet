@@ -126,22 +126,18 @@ pub fn recalculate(case: Case) -> Recalculation fails Problem | TooLarge {
     result.totals.gross_royalty == result.sales.sum(sale => sale.royalty())
   }
 
-  // Only named costs are deducted, within their caps.
+  // Only named costs are deducted, within their caps and the land's share.
   claim if succeeds { result.totals.deductions == result.deductions.allowed }
-  claim if succeeds {
-    result.totals.deductions.units <= costs.named_total(case.costs, terms)
-  }
-
   claim if succeeds {
     result.deductions.keep_to(terms, case.costs, result.totals.value)
   }
 
-  // The land bears only its share of the mine's costs, and the company gets all that it's due.
   claim if succeeds {
     result.totals.deductions.units
       <= costs.borne_total(case.costs, terms, result.totals.value, mine)
   }
 
+  // The company gets exactly what it's due.
   claim if succeeds {
     result.deductions.are_due(case.costs, terms, result.totals.value, mine)
   }
@@ -191,6 +187,7 @@ pub fn recalculate(case: Case) -> Recalculation fails Problem | TooLarge {
 
   prove value.mine.units == mine
   deductions = costs.allow(case.costs, case.agreement, value)
+  proof costs.due_is_within_bounds(deductions, case.costs, terms, value.land, mine)
   ours = Totals {
     value: value.land,
     gross_royalty: amounts.total(valued, sale => sale.royalty()),
