@@ -10,9 +10,9 @@ import ./src/bridge
 import ./src/costs
 import ./src/problem
 import ./src/reading
+import ./src/recalculation
 import ./src/recouping
 import ./src/report
-import ./src/royalty as core
 import ./src/sales
 import ./src/totals
 import ./src/warnings
@@ -22,9 +22,9 @@ pub fn read_case(source: [u8]) -> Case fails Unreadable { reading.read_case(sour
 pub fn read_audit(source: [u8]) -> Audit fails Unreadable { reading.read_audit(source) }
 
 pub fn recalculate(case: Case) -> Recalculation fails Problem | TooLarge {
-  claim same as core.recalculate
+  claim same as recalculation.recalculate
 
-  core.recalculate(case)
+  recalculation.recalculate(case)
 }
 
 // The report that the command prints.
@@ -58,7 +58,7 @@ pub fn audit_warnings(audit: Audit, findings: Findings) -> List<Warning> {
 pub fn describe_warning(warning: Warning) -> Text { report.describe_warning(warning) }
 
 // What goes in.
-pub type Case = core.Case
+pub type Case = recalculation.Case
 pub type Agreement = agreement.Agreement
 pub type Scale = agreement.Scale
 pub type Step = agreement.Step
@@ -71,7 +71,7 @@ pub type Reported = sales.Reported
 pub type Cost = costs.Cost
 
 // What comes out.
-pub type Recalculation = core.Recalculation
+pub type Recalculation = recalculation.Recalculation
 pub type ValuedSale = sales.ValuedSale
 pub type Working = sales.Working
 pub type Deductions = costs.Deductions

@@ -8,8 +8,8 @@ import ./audit_rules as rules
 import ./bridge { Difference }
 import ./costs { Cost }
 import ./problem { AuditProblem, Period, Problem }
+import ./recalculation { Case, Recalculation }
 import ./recouping { Months, Standing }
-import ./royalty { Case, Recalculation }
 import ./sales { Benchmarks, Sale }
 
 pub data Audit is Json {
@@ -279,7 +279,7 @@ fn recalculate_each(audit: Audit) -> List<Recalculation> {
     case.sales = statement.sales
     case.costs = statement.costs
     prove identical(case, rules.case_of(audit, statement))
-    result = royalty.recalculate(case) catch e {
+    result = recalculation.recalculate(case) catch e {
       match e {
         Problem(problem) => fail AuditProblem.statement_refused(statement.period(), problem)
         TooLarge(_) => fail AuditProblem.statement_too_large(statement.period())

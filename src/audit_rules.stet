@@ -6,8 +6,8 @@ import ./amounts { Amount }
 import ./audit { Audit, Finding, Statement }
 import ./bridge { Difference }
 import ./problem { AuditProblem }
+import ./recalculation { Case, Recalculation }
 import ./recouping { Standing, month_number }
-import ./royalty { Case, Recalculation }
 
 pub spec fn minimum_of(audit: Audit, statement: Statement) -> Amount {
   if statement.minimum_payment is some(own) { own } else { audit.agreement.minimum_payment }
@@ -32,7 +32,7 @@ pub spec fn case_of(audit: Audit, statement: Statement) -> Case {
 }
 
 pub spec fn is_result_of(audit: Audit, statement: Statement, alone: Recalculation) -> Bool {
-  royalty.recalculate(case_of(audit, statement)) returns given and given == alone
+  recalculation.recalculate(case_of(audit, statement)) returns given and given == alone
 }
 
 pub spec fn has_good_period(statements: [Statement], at: Int) -> Bool {

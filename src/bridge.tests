@@ -1,5 +1,5 @@
 import ./agreement { Agreement, Cap }
-import ./royalty { Case }
+import ./recalculation { Case }
 import ./sales { Reported, Sale }
 import ./samples { case_of, cost, sale, with_minimum }
 
@@ -11,7 +11,7 @@ fn reported_as(sold: Sale, quantity: Quantity, percent: Percent) -> Sale {
 fn honest_sale() -> Sale { reported_as(sale(10, price: 100), 10, percent: 5) }
 
 fn lines(case: Case) -> List<(Reason, Money)> {
-  royalty.recalculate(case).differences.map(line => (line.reason, line.amount))
+  recalculation.recalculate(case).differences.map(line => (line.reason, line.amount))
 }
 
 test "a correct statement has no differences" {

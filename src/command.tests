@@ -4,7 +4,7 @@ import server/scenarios { CommandResult, run_command }
 import ./audit { Audit }
 import ./main
 import ./printed
-import ./royalty { Case }
+import ./recalculation { Case }
 
 // What's in the file that the command is given. An audit is run with --audit.
 pub type Input = case(Case) | audit(Audit) | case_json(Text) | audit_json(Text)

@@ -1,10 +1,10 @@
 // What the command does with a sale's discount.
 import server/scenarios
-import ./amounts { Amount, Price }
 import ./agreement { Cap }
+import ./amounts { Amount, Price }
 import ./command { Input, expect_bridge, expect_refusal, expect_rows, report_on }
 import ./examples
-import ./royalty { Case }
+import ./recalculation { Case }
 import ./sales { Reported, Sale }
 import ./sample_audits { wet_audit }
 import ./samples { cost, sale, wet_case }

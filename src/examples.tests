@@ -1,7 +1,7 @@
 // The files in examples/, which the tests share.
 import json
 import ./audit { Audit }
-import ./royalty { Case }
+import ./recalculation { Case }
 
 pub const case_json: Str = embed "../examples/red-range.json"
 pub const case_report: Str = embed "../examples/red-range.txt"

@@ -4,8 +4,8 @@ import io
 import system
 import ./audit
 import ./reading
+import ./recalculation
 import ./report
-import ./royalty
 
 // Recalculates a mining royalty, and explains each difference from the company's figure.
 data Options {
@@ -21,7 +21,7 @@ fn main() -> u8 {
   if options.audit { return run_audit(source) }
 
   case = reading.read_case(source) catch e { return stop(1, "{e}") }
-  result = royalty.recalculate(case) catch e { return stop(1, "{e}") }
+  result = recalculation.recalculate(case) catch e { return stop(1, "{e}") }
 
   io.write_stdout(report.write(case, result)) catch e { return report_lost(e) }
 

@@ -3,11 +3,11 @@
 import ./amounts { Amount, Money, Percent, Percentage, PerUnit, Price, Quantity, TooLarge, Units }
 import ./bridge { Difference, Reason }
 import ./costs { Cost }
-import ./royalty { Case, recalculate }
+import ./problem { Problem }
+import ./recalculation { Case, recalculate }
 import ./sales { Reported, Sale, Source }
 import ./samples { case_of, cost, sale }
 import ./stories { Bill, Cents, Deal, Kind, Limit, Quote, Story, money }
-import ./problem { Problem }
 
 fn Story.owed(self) -> Amount { recalculate(@to_case()).owed }
 

@@ -1,9 +1,9 @@
-import ./problem { AuditProblem, Problem }
-import ./royalty { Case, recalculate }
-import ./sales { Sale }
-import ./stories { Kind, Story }
-import ./samples
 import ./agreement
+import ./problem { AuditProblem, Problem }
+import ./recalculation { Case, recalculate }
+import ./sales { Sale }
+import ./samples
+import ./stories { Kind, Story }
 
 fn chars_with(property: Str) -> List<Char> {
   bounds = unicode.property_ranges(property) else panic("Unicode has that property")

@@ -6,7 +6,7 @@ import ./amounts { Amount }
 import ./command { expect_bridge, expect_refusal, expect_rows, report_on }
 import ./costs { Cost }
 import ./examples { example_case }
-import ./royalty { Case }
+import ./recalculation { Case }
 import ./sales { Sale }
 import ./sample_audits { month }
 import ./samples { cost, rail_case, sale }

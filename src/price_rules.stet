@@ -2,7 +2,7 @@
 // words and the invoices, and not by how the bridge is built. Only proofs are here.
 import ./bridge { Reason }
 import ./bridge_rules { Draft, Mistake }
-import ./royalty { Case }
+import ./recalculation { Case }
 import ./sales { Benchmarks, Sale }
 
 // A company that used the invoiced price less the discount is never told that it used a wrong one.
@@ -31,9 +31,9 @@ spec fn is_fair(reason: Reason, case: Case) -> Bool {
 pub proof fn right_discount_has_no_line(case: Case) {
   require case.is_complete() and case.fits()
 
-  claim every line in royalty.recalculate(case).differences { is_fair(line.reason, case) }
+  claim every line in recalculation.recalculate(case).differences { is_fair(line.reason, case) }
 
-  result = royalty.recalculate(case)
+  result = recalculation.recalculate(case)
   minimum = case.agreement.minimum_payment
   stated = bridge_rules.as_stated(case.company_royalty, minimum, result.sales, result.deductions)
   in_sales = result.sales.flat_map(bridge_rules.in_sale)

@@ -2,7 +2,7 @@
 import json
 import ./audit { Audit }
 import ./names { quoted, with_codes }
-import ./royalty { Case }
+import ./recalculation { Case }
 
 pub data Unreadable { message: Text }
 

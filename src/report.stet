@@ -5,7 +5,7 @@ import ./amounts { Amount, Money, Percentage, Price, Quantity, YearlyPercent }
 import ./audit { Audit, Finding, Findings, Statement }
 import ./bridge { Difference, Reason }
 import ./costs { Category }
-import ./royalty { Case, Recalculation }
+import ./recalculation { Case, Recalculation }
 import ./sales { ValuedSale }
 import ./warnings { Item, Warning }
 

@@ -1,11 +1,11 @@
+import ./examples { example_case }
 import ./printed { Section }
-import ./sample_audits { base_audit, transfer, year_audit }
 import ./sales { Sale }
+import ./sample_audits { base_audit, transfer, year_audit }
 import ./samples { case_of, cost, date, sale }
 import ./stories { Story }
-import ./examples { example_case }
 
-fn report_on(case: Case) -> Text { write(case, royalty.recalculate(case)) }
+fn report_on(case: Case) -> Text { write(case, recalculation.recalculate(case)) }
 
 fn figure(word: Str?) -> Money {
   Money.read((word else "").replace(",", "").trim_prefix("+")) else panic("that isn't a figure")
@@ -74,7 +74,7 @@ test "each of the land's sales that has a discount has a line under the table of
 // In the example, neither the minimum nor the overall cap makes any difference.
 test "the figures that are printed are those that were worked out" (story: Story) {
   case = story.to_case()
-  result = royalty.recalculate(case)
+  result = recalculation.recalculate(case)
   sections = printed.sections(printed.without_warnings(write(case, result)))
   [headline, bridge, sold, claimed, workings] =
     sections.map(each => each.lines) else panic("a case's report has five sections")

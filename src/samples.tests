@@ -3,7 +3,7 @@ import time { Date, YearMonth }
 import ./agreement { Agreement, Cap, Step }
 import ./amounts { Amount, Price, Quantity }
 import ./costs { Cost }
-import ./royalty { Case }
+import ./recalculation { Case }
 import ./sales { Benchmarks, Reported, Sale, Source }
 
 pub const july = YearMonth { year: 2026, month: 7 }

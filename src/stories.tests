@@ -4,7 +4,7 @@ import time { YearMonth }
 import ./agreement { Agreement, Cap, Scale, Step }
 import ./amounts { Amount, Money, Percentage, PerUnit, Price, Units }
 import ./costs { Cost }
-import ./royalty { Case }
+import ./recalculation { Case }
 import ./sales { Reported, Sale, Source }
 import ./samples { case_of, cost }
 

@@ -2,8 +2,8 @@
 import ./agreement { Agreement }
 import ./audit { Audit, Finding, Statement }
 import ./costs { Cost }
+import ./recalculation { Recalculation }
 import ./recouping { month_number }
-import ./royalty { Recalculation }
 import ./sales { Sale }
 import ./warnings { Concern }
 

@@ -6,7 +6,7 @@ import ./amounts { Amount }
 import ./audit { Audit, Finding, Findings, Statement }
 import ./costs { Cost }
 import ./problem { Period }
-import ./royalty { Case, Recalculation }
+import ./recalculation { Case, Recalculation }
 import ./sales { Sale, Source }
 import ./warning_rules as rules
 

@@ -1,17 +1,17 @@
 import ./amounts { Amount, Money, Units }
 import ./audit { Audit, Statement }
 import ./costs { Cost }
+import ./examples { example_audit, example_case }
 import ./printed
+import ./recalculation { Case }
 import ./report
-import ./royalty { Case }
 import ./sales { Sale, Source }
 import ./sample_audits { base_audit, month, transfer, year_audit }
 import ./samples { case_of, cost }
 import ./stories
-import ./examples { example_audit, example_case }
 
 fn Case.printed_warnings(self) -> List<Text> {
-  printed.warnings(report.write(self, royalty.recalculate(self)))
+  printed.warnings(report.write(self, recalculation.recalculate(self)))
 }
 
 fn Audit.printed_warnings(self) -> List<Text> {
@@ -19,7 +19,7 @@ fn Audit.printed_warnings(self) -> List<Text> {
 }
 
 fn expect_owed(case: Case, owed: Amount, warned: [Text]) {
-  expect royalty.recalculate(case).owed == owed
+  expect recalculation.recalculate(case).owed == owed
   expect case.printed_warnings() == warned
 }
 

@@ -1,4 +1,4 @@
-// The library's entry point. Build a Case, or read one from JSON, and call `recalculate`.
+// Works out what a case owes, and the bridge to that from the company's figure.
 import json { Json }
 import ./agreement { Agreement }
 import ./amounts { Amount, TooLarge }
