@@ -7,6 +7,7 @@ import ./src/agreement
 import ./src/amounts
 import ./src/audit as auditing
 import ./src/bridge
+import ./src/cases
 import ./src/costs
 import ./src/problem
 import ./src/reading
@@ -58,7 +59,7 @@ pub fn audit_warnings(audit: Audit, findings: Findings) -> List<Warning> {
 pub fn describe_warning(warning: Warning) -> Text { report.describe_warning(warning) }
 
 // What goes in.
-pub type Case = recalculation.Case
+pub type Case = cases.Case
 pub type Agreement = agreement.Agreement
 pub type Scale = agreement.Scale
 pub type Step = agreement.Step

@@ -6,9 +6,10 @@ import ./agreement { Agreement }
 import ./amounts { Amount, TooLarge }
 import ./audit_rules as rules
 import ./bridge { Difference }
+import ./cases { Case }
 import ./costs { Cost }
 import ./problem { AuditProblem, Period, Problem }
-import ./recalculation { Case, Recalculation }
+import ./recalculation { Recalculation }
 import ./recouping { Months, Standing }
 import ./sales { Benchmarks, Sale }
 

@@ -5,8 +5,9 @@ import ./agreement { Agreement }
 import ./amounts { Amount }
 import ./audit { Audit, Finding, Statement }
 import ./bridge { Difference }
+import ./cases { Case }
 import ./problem { AuditProblem }
-import ./recalculation { Case, Recalculation }
+import ./recalculation { Recalculation }
 import ./recouping { Standing, month_number }
 
 pub spec fn minimum_of(audit: Audit, statement: Statement) -> Amount {

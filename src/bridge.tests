@@ -1,5 +1,6 @@
 import ./agreement { Agreement, Cap }
-import ./recalculation { Case }
+import ./cases { Case }
+import ./recalculation
 import ./sales { Reported, Sale }
 import ./samples { case_of, cost, sale, with_minimum }
 

@@ -2,9 +2,9 @@
 import json
 import server/scenarios { CommandResult, run_command }
 import ./audit { Audit }
+import ./cases { Case }
 import ./main
 import ./printed
-import ./recalculation { Case }
 
 // What's in the file that the command is given. An audit is run with --audit.
 pub type Input = case(Case) | audit(Audit) | case_json(Text) | audit_json(Text)

@@ -2,9 +2,9 @@
 import server/scenarios
 import ./agreement { Cap }
 import ./amounts { Amount, Price }
+import ./cases { Case }
 import ./command { Input, expect_bridge, expect_refusal, expect_rows, report_on }
 import ./examples
-import ./recalculation { Case }
 import ./sales { Reported, Sale }
 import ./sample_audits { wet_audit }
 import ./samples { cost, sale, wet_case }

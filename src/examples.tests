@@ -1,7 +1,7 @@
 // The files in examples/, which the tests share.
 import json
 import ./audit { Audit }
-import ./recalculation { Case }
+import ./cases { Case }
 
 pub const case_json: Str = embed "../examples/red-range.json"
 pub const case_report: Str = embed "../examples/red-range.txt"

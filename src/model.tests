@@ -2,9 +2,10 @@
 // could lower what it owes.
 import ./amounts { Amount, Money, Percent, Percentage, PerUnit, Price, Quantity, TooLarge, Units }
 import ./bridge { Difference, Reason }
+import ./cases { Case }
 import ./costs { Cost }
 import ./problem { Problem }
-import ./recalculation { Case, recalculate }
+import ./recalculation { recalculate }
 import ./sales { Reported, Sale, Source }
 import ./samples { case_of, cost, sale }
 import ./stories { Bill, Cents, Deal, Kind, Limit, Quote, Story, money }

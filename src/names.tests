@@ -1,6 +1,7 @@
 import ./agreement
+import ./cases { Case }
 import ./problem { AuditProblem, Problem }
-import ./recalculation { Case, recalculate }
+import ./recalculation { recalculate }
 import ./sales { Sale }
 import ./samples
 import ./stories { Kind, Story }

@@ -3,10 +3,10 @@ import json
 import server/scenarios
 import ./agreement { Cap }
 import ./amounts { Amount }
+import ./cases { Case }
 import ./command { expect_bridge, expect_refusal, expect_rows, report_on }
 import ./costs { Cost }
 import ./examples { example_case }
-import ./recalculation { Case }
 import ./sales { Sale }
 import ./sample_audits { month }
 import ./samples { cost, rail_case, sale }

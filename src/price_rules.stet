@@ -2,7 +2,8 @@
 // words and the invoices, and not by how the bridge is built. Only proofs are here.
 import ./bridge { Reason }
 import ./bridge_rules { Draft, Mistake }
-import ./recalculation { Case }
+import ./cases { Case }
+import ./recalculation
 import ./sales { Benchmarks, Sale }
 
 // A company that used the invoiced price less the discount is never told that it used a wrong one.

@@ -1,8 +1,8 @@
 // Reads a case or an audit, and words a mistake in it for the person who wrote the file.
 import json
 import ./audit { Audit }
+import ./cases { Case }
 import ./names { quoted, with_codes }
-import ./recalculation { Case }
 
 pub data Unreadable { message: Text }
 

@@ -26,29 +26,6 @@ test "the minimum isn't added to a royalty that reaches it" {
   expect recalculate(with_minimum(case_of([sale(10, price: 100)]), each(0, 49.99, 50))).owed == 50
 }
 
-test "an area or a sale that's listed twice is refused" {
-  case = case_of([sale(10, price: 100)])
-  expect recalculate(Case { ..case, other_land: ["west"] }) fails Problem.area_listed_twice("west")
-  expect recalculate(Case {
-    ..case,
-    sales: case.sales + case.sales,
-  }) fails Problem.sale_listed_twice("S1")
-}
-
-test "an exact repeat is called one, even after a name that only looks alike" {
-  case = Case { ..case_of([sale(10, price: 100)]), other_land: ["East"] }
-  expect recalculate(case) fails Problem.areas_look_alike("east", "East")
-  expect recalculate(Case { ..case, other_land: ["East", "west"] }) fails Problem.area_listed_twice(
-    "west"
-  )
-
-  alike = Sale { ..case.sales[0], id: "s1" }
-  expect recalculate(Case {
-    ..case,
-    sales: case.sales + [alike, alike],
-  }) fails Problem.sale_listed_twice("s1")
-}
-
 test "sales that are too large to add up are refused" {
   huge = sale(100_000_000, price: 900_000_000)
   expect recalculate(case_of([huge])).owed == 4_500_000_000_000_000

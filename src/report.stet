@@ -4,8 +4,9 @@ import ./account { Account }
 import ./amounts { Amount, Money, Percentage, Price, Quantity, YearlyPercent }
 import ./audit { Audit, Finding, Findings, Statement }
 import ./bridge { Difference, Reason }
+import ./cases { Case }
 import ./costs { Category }
-import ./recalculation { Case, Recalculation }
+import ./recalculation { Recalculation }
 import ./sales { ValuedSale }
 import ./warnings { Item, Warning }
 

@@ -2,8 +2,8 @@
 import time { Date, YearMonth }
 import ./agreement { Agreement, Cap, Step }
 import ./amounts { Amount, Price, Quantity }
+import ./cases { Case }
 import ./costs { Cost }
-import ./recalculation { Case }
 import ./sales { Benchmarks, Reported, Sale, Source }
 
 pub const july = YearMonth { year: 2026, month: 7 }

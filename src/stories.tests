@@ -3,8 +3,8 @@
 import time { YearMonth }
 import ./agreement { Agreement, Cap, Scale, Step }
 import ./amounts { Amount, Money, Percentage, PerUnit, Price, Units }
+import ./cases { Case }
 import ./costs { Cost }
-import ./recalculation { Case }
 import ./sales { Reported, Sale, Source }
 import ./samples { case_of, cost }
 

@@ -4,9 +4,10 @@ import ./account { Transfer }
 import ./agreement { Agreement }
 import ./amounts { Amount }
 import ./audit { Audit, Finding, Findings, Statement }
+import ./cases { Case }
 import ./costs { Cost }
 import ./problem { Period }
-import ./recalculation { Case, Recalculation }
+import ./recalculation { Recalculation }
 import ./sales { Sale, Source }
 import ./warning_rules as rules
 

@@ -1,9 +1,10 @@
 import ./amounts { Amount, Money, Units }
 import ./audit { Audit, Statement }
+import ./cases { Case }
 import ./costs { Cost }
 import ./examples { example_audit, example_case }
 import ./printed
-import ./recalculation { Case }
+import ./recalculation
 import ./report
 import ./sales { Sale, Source }
 import ./sample_audits { base_audit, month, transfer, year_audit }
