@@ -17,9 +17,9 @@ pub type Reason =
   | company_top_up(workings: Amount)
   | not_reported(sale: Text, actual: Quantity)
   | land_quantity(sale: Text, reported: Quantity, actual: Quantity)
-  // The invoiced price is the one after any discount, here and below.
+  // `invoiced` is the net price, after any discount. The label stays, since callers may use it.
   | related_price(sale: Text, invoiced: Price, benchmark: Price)
-  // The company used a price of its own, which is neither the invoiced one nor the right one.
+  // The company used a price of its own, which is neither the net price nor the right one.
   | price(sale: Text, used: Price, fair: Price)
   | rate(sale: Text, applied: Percent, agreed: Percent)
   | not_named(category: Text, disallowed: Amount)

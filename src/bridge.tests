@@ -80,7 +80,7 @@ test "a company that used the benchmark itself isn't accused of anything" {
   expect lines(case_of([sold], company_royalty: 50)) == []
 }
 
-test "a price that's neither the invoice's nor the benchmark is put down to its sale" {
+test "a price that's neither the net price nor the benchmark is put down to its sale" {
   related = Sale { ..sale(10, price: 80), is_related: true }
   sold = each(related, sale(10, price: 100))
   expect lines(case_of([valued_at(sold, 90)], company_royalty: 45)) == [(:price("S1", 90, 100), 5)]
@@ -88,7 +88,7 @@ test "a price that's neither the invoice's nor the benchmark is put down to its 
     == [(:price("S1", 120, 100), -10)]
 }
 
-test "a related sale that's discounted below its benchmark is said to be sold at what was paid" {
+test "a related sale that's discounted below its benchmark is said to be sold at its net price" {
   related = Sale { ..sale(10, price: 110), is_related: true, discount: 20 }
   sold = each(reported_as(related, 10, percent: 5), valued_at(related, 90))
   expect lines(case_of([sold], company_royalty: 45)) == [(:related_price("S1", 90, 100), 5)]

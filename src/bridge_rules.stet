@@ -44,7 +44,7 @@ spec fn excess(claimed: Amount, due: Amount) -> Amount {
   if claimed > due { claimed - due } else { 0 }
 }
 
-// The price that was paid is only ever wrong for being below a related company's benchmark.
+// The net price is only ever wrong for being below a related company's benchmark.
 spec fn mispriced(sale: Sale, used: Price, fair: Price) -> Reason {
   if used.units + sale.discount.units == sale.price.units {
     :related_price(sale.id, used, fair)

@@ -28,7 +28,7 @@ fn net_royalty(rows: [Row], deducted: Int) -> Int {
 }
 
 fn Story.our_row(self, deal: Deal) -> Row {
-  var quantity = 0, price = deal.price.fine(), points = 0
+  var quantity = 0, price = deal.net_price.fine(), points = 0
   for (area, fine) in deal.lots {
     if area is :east | :west { quantity += fine }
   }
@@ -91,7 +91,7 @@ fn Story.modelled_cents(self) -> Int { max(net_royalty(@our_rows(), @deducted())
 
 fn their_row(deal: Deal) -> Row {
   (quantity, points) = deal.reported else (0, 0)
-  Row { quantity, price: (deal.valued_at else deal.price).fine(), points }
+  Row { quantity, price: (deal.valued_at else deal.net_price).fine(), points }
 }
 
 // A statement as it's corrected. Its royalty is worked out afresh for each line.
@@ -130,8 +130,8 @@ fn Draft.amend_sale(edit self, at: Int, deal: Deal, ours: Row) {
 
   @amend(at, Row { ..theirs, quantity: ours.quantity }, :land_quantity(id, reported, actual))
   if actual == 0 { return }
-  is_cheap_invoice = deal.is_related and deal.price.fine() == theirs.price and used < fair
-  reason: Reason = if is_cheap_invoice {
+  used_low_net_price = deal.is_related and deal.net_price.fine() == theirs.price and used < fair
+  reason: Reason = if used_low_net_price {
     :related_price(id, used, fair)
   } else {
     :price(id, used, fair)
@@ -179,7 +179,7 @@ fn Story.corrected_case(self) -> Case {
   var story = Story { ..self, bills: [], minimum: 0 }
   story.deals = @deals.map(deal => {
     row = @our_row(deal)
-    valued_at: Quote? = if row.price == deal.price.fine() { none } else { :exactly(row.price) }
+    valued_at: Quote? = if row.price == deal.net_price.fine() { none } else { :exactly(row.price) }
     Deal { ..deal, valued_at, reported: (row.quantity, row.points) }
   })
 
@@ -295,8 +295,9 @@ test "neither the company's workings nor the order of entry affect what's owed" 
 }
 
 test "giving ore to a related company pays the same as selling it at the benchmark" (story: Story) {
-  gifts = story.deals.map(deal => Deal { ..deal, price: :exactly(0), is_related: true })
-  sold = story.deals.map(deal => Deal { ..deal, price: story.benchmark(deal), is_related: false })
+  gifts = story.deals.map(deal => Deal { ..deal, net_price: :exactly(0), is_related: true })
+  sold =
+    story.deals.map(deal => Deal { ..deal, net_price: story.benchmark(deal), is_related: false })
   expect Story { ..story, deals: gifts, minimum: 0 }.owed()
     == Story { ..story, deals: sold, minimum: 0 }.owed()
 }

@@ -6,8 +6,8 @@ import ./cases { Case }
 import ./recalculation
 import ./sales { Benchmarks, Sale }
 
-// A company that used the invoiced price less the discount is never told that it used a wrong one.
-// It can only be told that a related company paid less than the benchmark, and only if that's so.
+// A company that used the net price is never told that it used a wrong one. It can only be told
+// that a related sale's net price is below the benchmark, and only if that's so.
 spec fn bears_out(sale: Sale, reason: Reason, benchmarks: Benchmarks) -> Bool {
   match reason {
     :price(id, used, fair) => id == sale.id
@@ -15,11 +15,11 @@ spec fn bears_out(sale: Sale, reason: Reason, benchmarks: Benchmarks) -> Bool {
       and reported.price == used
       and used.units != sale.price.units - sale.discount.units
       and used != fair
-    :related_price(id, sold_at, benchmark) => id == sale.id
+    :related_price(id, net_price, benchmark) => id == sale.id
       and sale.is_related
-      and sold_at.units == sale.price.units - sale.discount.units
+      and net_price.units == sale.price.units - sale.discount.units
       and sale.benchmark(benchmarks) == benchmark
-      and sold_at < benchmark
+      and net_price < benchmark
     else => true
   }
 }

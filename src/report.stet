@@ -158,8 +158,8 @@ pub fn describe(reason: Reason) -> Text {
       "Sale {sale}: {quantity(actual)} came from the land, and none was reported"
     :land_quantity(sale, reported, actual) =>
       "Sale {sale}: {quantity(actual)} came from the land, not {quantity(reported)}"
-    :related_price(sale, invoiced, benchmark) =>
-      "Sale {sale}: sold to a related company at {price(invoiced)}, "
+    :related_price(sale, net_price, benchmark) =>
+      "Sale {sale}: sold to a related company at {price(net_price)}, "
         + "below the benchmark of {price(benchmark)}"
     :price(sale, used, fair) => "Sale {sale}: the price should be {price(fair)}, not {price(used)}"
     :rate(sale, applied, agreed) =>

@@ -12,6 +12,7 @@ pub data Sale is Json {
   product: Text,
   // This has no default, so that a related sale can't escape its benchmark by an omission.
   is_related: Bool,
+  // The invoiced price of one unit, before any discount.
   price: Price,
   // What the invoice then takes off the price of each unit, such as for being wet or below grade.
   discount: Price = 0,
@@ -29,35 +30,44 @@ pub data Reported {
   quantity: Quantity,
   percent: Percent,
   // The price at which it valued the sale, with no discount still to come off. This is none if it
-  // used the invoiced price less the discount.
+  // used the net price.
   price: Price? = none,
 }
 
 // By product, and then by month.
 pub type Benchmarks = Map<Text, Map<YearMonth, Price>>
 
+// The invoiced price less the discount. It's negative only for a sale that's refused.
+pub fn Sale.net_price(self) -> PerUnit { @price - @discount }
+
 // All that was sold, in ten-thousandths of a unit.
 pub spec fn Sale.whole_units(self) -> Int { @sources.sum(source => source.quantity.units) }
 
-// What the buyer paid for one unit. A sale whose discount is above its price is never valued.
-pub spec fn Sale.paid(self) -> Price {
+// The net price as claims work it out. A sale whose discount is above its price is never valued.
+pub spec fn Sale.net_price_or_zero(self) -> Price {
   if @discount <= @price { @price - @discount } else { 0 }
 }
+
+// This older name is only kept for callers whose own claims use it.
+pub spec fn Sale.paid(self) -> Price { @net_price_or_zero() }
 
 pub spec fn Sale.benchmark(self, benchmarks: Benchmarks) -> Price? {
   if benchmarks.get(@product) is some(prices) { prices.get(@month) } else { none }
 }
 
-// The value of the whole sale, at the price that was paid or a related company's higher benchmark.
+// The value of the whole sale, at its net price or a related company's higher benchmark.
 pub spec fn Sale.whole_cents(self, benchmarks: Benchmarks) -> Int {
   floor: Price = if @is_related { @benchmark(benchmarks) else 0 } else { 0 }
-  amounts.worth_cents(@whole_units(), max(@paid(), floor))
+  amounts.worth_cents(@whole_units(), max(@net_price_or_zero(), floor))
 }
 
 // The value at the company's price of what it reported, or of all that was sold if that's more.
 pub spec fn Sale.reported_cents(self) -> Int {
   reported = @reported else return 0
-  amounts.worth_cents(max(reported.quantity.units, @whole_units()), reported.price else @paid())
+  amounts.worth_cents(
+    max(reported.quantity.units, @whole_units()),
+    reported.price else @net_price_or_zero(),
+  )
 }
 
 spec fn Sale.draws_on(self, land: [Text]) -> Bool {
@@ -165,18 +175,18 @@ pub spec fn ValuedSale.quotes_company(self) -> Bool {
   theirs = @as_reported else return reported.quantity == 0
   theirs.quantity == reported.quantity
     and theirs.quantity > 0
-    and theirs.price == (reported.price else @sale.paid())
+    and theirs.price == (reported.price else @sale.net_price_or_zero())
     and theirs.percent == reported.percent
 }
 
-// Whether the price is the one that was paid, or else a related company's higher benchmark.
+// Whether the price is the net price, or else a related company's higher benchmark.
 pub spec fn ValuedSale.is_fairly_priced(self, benchmarks: Benchmarks) -> Bool {
   working = @on_land else return true
-  if not @sale.is_related { return working.price == @sale.paid() }
+  if not @sale.is_related { return working.price == @sale.net_price_or_zero() }
 
   benchmarks.get(@sale.product) is some(prices)
     and prices.get(@sale.month) is some(benchmark)
-    and working.price == max(@sale.paid(), benchmark)
+    and working.price == max(@sale.net_price_or_zero(), benchmark)
 }
 
 // Whether the quantity that's paid on is exactly what came from the land.
@@ -247,9 +257,6 @@ pub fn value_sale(
     as_reported,
   }
 }
-
-// This is negative only for a sale that's refused.
-pub fn Sale.net_price(self) -> PerUnit { @price - @discount }
 
 fn Sale.as_reported(self) -> Working? {
   reported = try @reported

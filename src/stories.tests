@@ -50,9 +50,8 @@ pub data Deal {
   product: Product,
   month: Month,
   lots: Lots,
-  // What the buyer paid, so that it's this which ties with a step or a benchmark. The invoice shows
-  // this plus the discount, and then the discount.
-  price: Quote,
+  // It's this that ties with a step or a benchmark. The invoiced price is this plus the discount.
+  net_price: Quote,
   discount: Quote?,
   is_related: Bool,
   reported: (Tally, Points)?,
@@ -119,7 +118,7 @@ fn Deal.to_sale(self) -> Sale {
     month: @month.to_month(),
     product: @product.name,
     is_related: @is_related,
-    price: PerUnit.units(@price.fine() + discount),
+    price: PerUnit.units(@net_price.fine() + discount),
     discount: PerUnit.units(discount),
     sources: @lots.map(((area, fine)) => Source { area: area.name, quantity: Units.units(fine) }),
     reported: @reported.map(((quantity, points)) => {
