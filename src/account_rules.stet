@@ -1,7 +1,7 @@
 // What the account has to say. Only claims use this, and all amounts are whole cents.
 import time { Date }
 import ./account { Account, Entry, InterestRate, Transfer }
-import ./amounts { YearlyPercent }
+import ./amounts { YearlyPercent, hundred_percent }
 
 pub spec fn cents_in(transfers: [Transfer]) -> Int { transfers.sum(each => each.amount.units) }
 
@@ -31,7 +31,7 @@ pub spec fn is_rate_on(rates: [InterestRate], date: Date, percent: YearlyPercent
 }
 
 pub spec fn interest_cents(royalty: Int, percent: YearlyPercent?, days: Int) -> Int {
-  amounts.nearest(royalty * (percent else 0).units * days, 365 * 1_000_000)
+  amounts.nearest(royalty * (percent else 0).units * days, 365 * hundred_percent)
 }
 
 // All that an account is drawn up from.
@@ -48,10 +48,13 @@ pub spec fn Books.are_in_order(self) -> Bool {
     and every payment in @payments { payment.date <= @as_at }
 }
 
-// Whether the charges come to at most a trillion, no rate is over 100%, and the payments can be
-// added up. The account then has room for 10,000 years of interest.
+// A trillion. It only limits what's proved, and a larger audit is still worked out if it fits.
+pub const most_charged_cents = 100_000_000_000_000
+
+// Whether the charges are within that limit, no rate is over 100%, and the payments can be added
+// up. The account then has room for 10,000 years of interest.
 pub spec fn Books.fit(self) -> Bool {
-  cents_in(@charges) <= 100_000_000_000_000
+  cents_in(@charges) <= most_charged_cents
     and cents_in(@payments) <= Int.max_value()
     and every rate in @rates { rate.percent <= 100 }
 }
@@ -161,15 +164,15 @@ pub proof fn add_up_by_date(transfers: [Transfer], dates: [Date], at: Int) {
     == cents_on(transfers, dates[at]) + if at == 0 { 0 } else { cents_by(transfers, dates[at - 1]) }
 }
 
-// A little more than a day's interest on a trillion, at 100%.
-pub const most_in_a_day = 300_000_000_000
+// A little more than a day's interest on the most that's charged, at 100%.
+pub const most_in_a_day = most_charged_cents * 3 / 1000
 
 pub proof fn interest_is_bounded(royalty: Int, percent: YearlyPercent?, days: Int) {
   require royalty >= 0 and days >= 0
 
   claim interest_cents(royalty, percent, days) >= 0
   claim if royalty == 0 { interest_cents(royalty, percent, days) == 0 }
-  claim if royalty <= 100_000_000_000_000 and (percent else 0) <= 100 {
+  claim if royalty <= most_charged_cents and (percent else 0) <= 100 {
     interest_cents(royalty, percent, days) <= most_in_a_day * days
   }
 }

@@ -1,6 +1,6 @@
 // The negotiated terms.
 import json { Json }
-import ./amounts { Amount, Percent, Price }
+import ./amounts { Amount, Percent, Price, hundred_percent }
 
 pub data Agreement is Json {
   // The areas, such as mining leases, that the agreement covers.
@@ -57,14 +57,14 @@ pub data Cap { max_amount: Amount? = none, max_percent_of_value: Percent? = none
 pub spec fn Cap.permits(self, deducted: Amount, sales_value: Amount) -> Bool {
   (@max_amount is not some(most) or deducted <= most)
     and (@max_percent_of_value is not some(percent)
-      or deducted.units * 1_000_000 <= sales_value.units * percent.units)
+      or deducted.units * hundred_percent <= sales_value.units * percent.units)
 }
 
 // The lowest of the cost and the cap's limits.
 pub spec fn Cap.capped_cents(self, cost: Int, sales_value: Amount) -> Int {
   within = if @max_amount is some(most) { min(cost, most.units) } else { cost }
   percent = @max_percent_of_value else return within
-  min(within, sales_value.units * percent.units / 1_000_000)
+  min(within, sales_value.units * percent.units / hundred_percent)
 }
 
 // Returns as much of the cost as the cap permits.

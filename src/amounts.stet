@@ -25,16 +25,19 @@ pub TooLarge is Shown {
 }
 
 // A quantity's units times a price's units are millionths of a cent.
-const parts_per_cent = 1_000_000
+pub const parts_per_cent = 1_000_000
+
+// 100%, in a percentage's units.
+pub const hundred_percent = 1_000_000
 
 // Whether the value is at least the exact, unrounded worth of the quantity at the price.
 pub spec fn covers(value: Money, quantity: Quantity, price: Price) -> Bool {
-  value.units * 1_000_000 >= quantity.units * price.units
+  value.units * parts_per_cent >= quantity.units * price.units
 }
 
 // The worth of so many ten-thousandths of a unit, rounded up to the cent.
 pub spec fn worth_cents(quantity: Int, price: Price) -> Int {
-  (quantity * price.units).ceil_div(1_000_000)
+  (quantity * price.units).ceil_div(parts_per_cent)
 }
 
 // The nearest whole number to a fraction, with halves going up. A share of nothing is nothing.
@@ -44,11 +47,11 @@ pub spec fn nearest(top: Int, bottom: Int) -> Int {
 
 // Rounds up, so that not even a fraction of a cent takes a sale below its benchmark.
 pub fn value_of(quantity: Quantity, price: Price) -> Amount {
-  claim fails == (quantity.units * price.units > Int.max_value() * 1_000_000)
+  claim fails == (quantity.units * price.units > Int.max_value() * parts_per_cent)
   claim if succeeds { result.units == worth_cents(quantity.units, price) }
   claim if succeeds { covers(result, quantity, price) }
   claim if succeeds {
-    (result.units - 1) * 1_000_000 < quantity.units * price.units
+    (result.units - 1) * parts_per_cent < quantity.units * price.units
   }
 
   cents = quantity.units.mul_div(price.units, parts_per_cent, :ceiling) else fail TooLarge {}
@@ -58,7 +61,8 @@ pub fn value_of(quantity: Quantity, price: Price) -> Amount {
 pub fn percent_of(amount: Amount, percent: Percent, rounding: Round) -> Amount {
   claim result <= amount
   claim if rounding is :half_up {
-    -500_000 < result.units * 1_000_000 - amount.units * percent.units <= 500_000
+    error = result.units * hundred_percent - amount.units * percent.units
+    -hundred_percent / 2 < error <= hundred_percent / 2
   }
 
   whole: Percent = 100
@@ -78,14 +82,14 @@ pub fn share_of(amount: Amount, part: Amount, whole: Amount) -> Amount {
 
 // Simple interest, to the nearest cent. Every year has 365 days.
 pub fn interest_on(amount: Amount, percent: YearlyPercent, days: Int) -> Amount {
-  spec cents_due = nearest(amount.units * percent.units * days, 365 * 1_000_000)
+  spec cents_due = nearest(amount.units * percent.units * days, 365 * hundred_percent)
 
   require days >= 0
   claim fails == (cents_due > Int.max_value())
   claim if succeeds { result.units == cents_due }
 
   exact = (i128(percent.units) * days).checked_mul(amount.units) else fail TooLarge {}
-  cents = exact.div_round(365 * 1_000_000, :half_up) else never
+  cents = exact.div_round(365 * hundred_percent, :half_up) else never
   Money.units(Int.of(cents) else fail TooLarge {})
 }
 

@@ -1,5 +1,11 @@
 const most = Money.units(Int.max_value())
 
+// The code and its claims share these two, so they're checked here against the types.
+test "the parts of a cent and 100% agree with the places that each type has" {
+  expect Units(1).units * PerUnit(1).units == Money(1).units * parts_per_cent
+  expect Percentage(100).units == hundred_percent
+}
+
 test "a value is rounded up to the cent" {
   expect value_of(1200, 95.5) == 114_600
   expect value_of(0.0001, 0.0001) == 0.01

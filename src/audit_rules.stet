@@ -80,11 +80,12 @@ pub spec fn most_owed_cents(audit: Audit, statement: Statement) -> Int {
     + minimum_of(audit, statement).units
 }
 
-// Whether no statement is too large alone, all their sales and minimums come to at most a trillion,
-// no interest rate is over 100%, and the payments can be added up.
+// Whether no statement is too large alone, all their sales and minimums are within the account's
+// limit, no interest rate is over 100%, and the payments can be added up.
 pub spec fn fits(audit: Audit) -> Bool {
   every statement in audit.statements { statement_fits(audit, statement) }
-    and audit.statements.sum(statement => most_owed_cents(audit, statement)) <= 100_000_000_000_000
+    and audit.statements.sum(statement => most_owed_cents(audit, statement))
+      <= account_rules.most_charged_cents
     and every rate in audit.interest { rate.percent <= 100 }
     and account_rules.cents_in(audit.payments) <= Int.max_value()
 }

@@ -1,6 +1,6 @@
 // What the bridge has to say: which mistakes a statement has, and what each one is worth. Only
 // claims use this, and all amounts are whole cents.
-import ./amounts { Amount, Percent, Price, Quantity }
+import ./amounts { Amount, Percent, Price, Quantity, hundred_percent }
 import ./bridge { Difference, Reason }
 import ./costs { Category, Deductions }
 import ./sales { Sale, ValuedSale, Working }
@@ -20,7 +20,7 @@ pub spec data Worth { value: Int, gross: Int }
 
 spec fn worth(quantity: Quantity, price: Price, percent: Percent) -> Worth {
   value = amounts.worth_cents(quantity.units, price)
-  Worth { value, gross: amounts.nearest(value * percent.units, 1_000_000) }
+  Worth { value, gross: amounts.nearest(value * percent.units, hundred_percent) }
 }
 
 pub spec fn worth_of(working: Working?) -> Worth {

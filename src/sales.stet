@@ -2,7 +2,9 @@
 import json { Json }
 import time { YearMonth }
 import ./agreement { Agreement }
-import ./amounts { Amount, Percent, PerUnit, Price, Quantity, TooLarge }
+import ./amounts {
+  Amount, Percent, PerUnit, Price, Quantity, TooLarge, hundred_percent, parts_per_cent,
+}
 import ./problem { Problem }
 
 // One of the mine's sales, whichever land it came from.
@@ -129,10 +131,10 @@ pub type Working {
   pub readonly royalty: Amount,
 }
   claim amounts.covers(@value, @quantity, @price)
-  claim (@value.units - 1) * 1_000_000 < @quantity.units * @price.units
+  claim (@value.units - 1) * parts_per_cent < @quantity.units * @price.units
   claim @royalty == amounts.percent_of(@value, @percent, :half_up)
   claim @value.units == amounts.worth_cents(@quantity.units, @price)
-  claim @royalty.units == amounts.nearest(@value.units * @percent.units, 1_000_000)
+  claim @royalty.units == amounts.nearest(@value.units * @percent.units, hundred_percent)
 
 pub fn Working.new(quantity: Quantity, price: Price, percent: Percent) -> Working fails TooLarge {
   value = amounts.value_of(quantity, price)
@@ -166,7 +168,7 @@ pub spec fn ValuedSale.meets_benchmark(self, benchmarks: Benchmarks) -> Bool {
 pub spec fn ValuedSale.wholly_meets_benchmark(self, benchmarks: Benchmarks) -> Bool {
   not @sale.is_related
     or (@sale.benchmark(benchmarks) is some(benchmark)
-      and @whole_value.units * 1_000_000 >= @sale.whole_units() * benchmark.units)
+      and @whole_value.units * parts_per_cent >= @sale.whole_units() * benchmark.units)
 }
 
 // Whether the company's version has its own quantity, price and rate.
