@@ -2,7 +2,8 @@
 import cli
 import io
 import system
-import ./audit
+import ./audit { Audit }
+import ./cases { Case }
 import ./reading
 import ./recalculation
 import ./report
@@ -15,29 +16,29 @@ data Options {
 
 Options is cli.Cli { case as "CASE" }
 
+type Input = case(Case) | audit(Audit)
+
 fn main() -> u8 {
   options = cli.read<Options>("royalty") catch e { return cli.report(e) }
   source = io.read(options.case.path()) catch e { return stop(2, "{e}") }
-  if options.audit { return run_audit(source) }
-
-  case = reading.read_case(source) catch e { return stop(1, "{e}") }
-  result = recalculation.recalculate(case) catch e { return stop(1, "{e}") }
-
-  io.write_stdout(report.write(case, result)) catch e { return report_lost(e) }
+  input = parse(source, options.audit) catch e { return stop(1, "{e}") }
+  written = write_report(input) catch e { return stop(1, "{e}") }
+  io.write_stdout(written) catch e { return stop(3, "the report is incomplete: {e}") }
 
   0
 }
 
-fn run_audit(source: [u8]) -> u8 {
-  given = reading.read_audit(source) catch e { return stop(1, "{e}") }
-  findings = audit.examine(given) catch e { return stop(1, "{e}") }
-
-  io.write_stdout(report.write_audit(given, findings)) catch e { return report_lost(e) }
-
-  0
+// It takes the file's bytes, so that they're freed before a large report is written.
+fn parse(take source: List<u8>, is_audit: Bool) -> Input {
+  if is_audit { :audit(reading.read_audit(source)) } else { :case(reading.read_case(source)) }
 }
 
-fn report_lost(error: io.Error) -> u8 { stop(3, "the report is incomplete: {error}") }
+fn write_report(input: Input) -> Text {
+  match input {
+    :case(case) => report.write(case, recalculation.recalculate(case))
+    :audit(given) => report.write_audit(given, audit.examine(given))
+  }
+}
 
 fn stop(exit_code: u8, message: Str) -> u8 {
   io.report(exit_code, "royalty: {system.unquoted_line(message)}")

@@ -11,34 +11,72 @@ import ./sales { ValuedSale }
 import ./warnings { Item, Warning }
 
 pub fn write(case: Case, result: Recalculation) -> Text {
-  [
-    summary(case.title, case.company_royalty, result.owed)
-      + warnings_section(warnings.for_case(case, result)),
-    bridge_table(case.company_royalty, result.differences, result.owed),
-    sales_table(result.sales),
-    costs_table(result.deductions.categories),
-    calculation(result, case.agreement.minimum_payment, recouped: 0, owed: result.owed),
-  ].join("\n")
+  // Finding these takes much memory in a large case, so it's done before the sections take theirs.
+  warned = warnings_section(warnings.for_case(case, result))
+  sheet = Sheet {
+    title: case.title,
+    stated: case.company_royalty,
+    minimum: case.agreement.minimum_payment,
+    alone: result,
+    recouped: 0,
+    owed: result.owed,
+    differences: result.differences,
+  }
+
+  assemble(sheet.sections(), warned)
 }
 
 pub fn write_audit(audit: Audit, findings: Findings) -> Text {
+  warned = warnings_section(warnings.for_audit(audit, findings))
   var sections: List<Text> = [
-    demand(audit, findings.account) + warnings_section(warnings.for_audit(audit, findings)),
+    demand(audit, findings.account),
     statements_table(audit.statements, findings.statements),
     account_table(findings.account),
   ]
   for at, statement in audit.statements {
     found = findings.statements[at]
-    sections.append([
-      summary("{statement.period()}", statement.company_royalty, found.owed),
-      bridge_table(statement.company_royalty, found.differences, found.owed),
-      sales_table(found.alone.sales),
-      costs_table(found.alone.deductions.categories),
-      calculation(found.alone, statement.minimum(audit.agreement), found.recouped, found.owed),
-    ])
+    sheet = Sheet {
+      title: "{statement.period()}",
+      stated: statement.company_royalty,
+      minimum: statement.minimum(audit.agreement),
+      alone: found.alone,
+      recouped: found.recouped,
+      owed: found.owed,
+      differences: found.differences,
+    }
+
+    sections.append(sheet.sections())
   }
 
+  assemble(sections, warned)
+}
+
+// Any warnings come straight after the first section, which sums the report up.
+fn assemble(take sections: List<Text>, take warned: Text?) -> Text {
+  if take warned is some(text) { sections.insert(1, text) }
   sections.join("\n")
+}
+
+// What's shown of one statement, whether it's a case or a part of an audit. It borrows the results,
+// since a Finding would need a copy of every sale.
+type Sheet {
+  title: Text,
+  stated: Amount,
+  minimum: Amount,
+  alone: read Recalculation,
+  recouped: Amount,
+  owed: Amount,
+  differences: [Difference],
+}
+
+fn Sheet.sections(self) -> List<Text> {
+  [
+    summary(@title, @stated, @owed),
+    bridge_table(@stated, @differences, @owed),
+    sales_table(@alone.sales),
+    costs_table(@alone.deductions.categories),
+    calculation(@alone, @minimum, @recouped, @owed),
+  ]
 }
 
 fn demand(audit: Audit, account: Account) -> Text {
@@ -114,10 +152,9 @@ fn summary(title: Str, stated: Amount, owed: Amount) -> Text {
   )
 }
 
-// It starts with its own blank line, so that a report with no warnings has no trace of it.
-fn warnings_section(found: [Warning]) -> Text {
-  if found.is_empty() { return "" }
-  "\n" + section("Check before relying on this", [], found.map(each => [describe_warning(each)]))
+fn warnings_section(found: [Warning]) -> Text? {
+  if found.is_empty() { return none }
+  section("Check before relying on this", [], found.map(each => [describe_warning(each)]))
 }
 
 pub fn describe_warning(warning: Warning) -> Text {
