@@ -1,7 +1,18 @@
 # Land Agreement Mining Royalty
 
-Recalculates the royalty that a mine owes traditional landowners, and explains each difference from
-the company's figure. It's a library, with a small command that drives it.
+This program is for the lawyers of an Indigenous land council, who have received a mining company's
+royalty statement and need an independent figure. You enter the mine's sales, the costs that the
+company claimed, the agreement's terms, and *benchmarks*, which are the market prices that a sale to a
+related company is tested against. The program works out what the traditional landowners are owed. It
+also gives a *bridge*, which is a list that leads from the company's figure to that one, and explains
+each difference.
+
+It's a [library](#as-a-library), with a small command that drives it. On this page, "we" are the land
+council, and "the land" is the land that the agreement covers.
+
+## Checking a statement
+A *case* is a file that holds one statement, and all that's needed to check it. To build the command
+and run it on the example case, type these in this folder. You'll need Stet installed.
 
     stet build
     tmp/main examples/red-range.json
@@ -27,8 +38,13 @@ The [whole report](examples/red-range.txt) goes on to show the workings. The com
 the case has a mistake, 2 if the arguments are wrong or the file can't be read, and 3 if the report
 couldn't be written. Input that only might be a mistake gets a [warning](#warnings) in the report.
 
+The main rules are proved for every case, and reading the file and printing the report are only tested.
+[The last section](#whats-proved-and-whats-tested) says just what that covers.
+
+If the royalty comes to less than the agreement's minimum payment, the company owes the rest as a
+*top-up*. Some agreements let it take a top-up back out of later royalty, which is called *recouping*.
 For a dispute over several statements, an [audit](#auditing-several-statements) adds recouping,
-payments and interest, and works out the demand.
+payments and interest, and works out what to demand.
 
 ## Terms to check against your agreement
 Agreements differ on each of these, so check them before you rely on a figure. [NOTES.md](NOTES.md)
@@ -64,11 +80,11 @@ A case is one JSON file, for one statement. Start from [the example](examples/re
 | `agreement.overall_cap` | Optional. A cap on all the deductions together. |
 | `agreement.minimum_payment` | The minimum for this statement's period, which may be 0. |
 | `other_land` | The mine's other areas, if it has any. |
-| `benchmarks` | Prices by product and month. Every sale to a related company needs one. |
+| `benchmarks` | Prices by product and month. Every sale to a related company needs one, even a sale from other land. |
 | `sales` | All of the mine's sales, each with an `id`, `month`, `product`, `is_related`, the invoiced `price` for one unit, and `sources`: the `quantity` that came from each `area`. |
-| `sales[].discount` | Optional. What the invoice takes off the price of each unit, such as for being wet or below grade. It may equal the price, but can't be above it or negative. |
+| `sales[].discount` | Optional. What the invoice takes off the price of each unit, such as for being wet or below grade. What's left is the *net price*. In any sale, the discount may equal the price, but can't be above it or negative. |
 | `sales[].reported` | The `quantity` that the company counted as the land's, and the `percent` that it applied. Leave this out if the statement left the sale out. |
-| `sales[].reported.price` | The price at which the company valued the sale, if that wasn't the invoiced one less any discount. Nothing more comes off it. The company may have used the benchmark itself, for instance. |
+| `sales[].reported.price` | The price at which the company valued the sale, if that wasn't the net price. Nothing more comes off it. The company may have used the benchmark itself, for instance. |
 | `costs` | What the company deducted, each with a `category` and the amount `claimed`. |
 | `costs[].whole_mine_cost` | For a cost that served the whole mine, its full amount. |
 | `costs[].other_land_only` | `true` for a cost that served only other land, which then can't have a `whole_mine_cost`. A cost with neither is taken to be the land's alone. |
@@ -98,8 +114,8 @@ agreement says "rail", and "S-1" and "S1" are two sales, with no warning. That g
 
 ## How it's worked out
 1. Only the part of each sale that came from the agreement's land is counted.
-2. That's valued at the invoiced price less any discount, or at the benchmark if that's higher and the
-   buyer is related.
+2. That's valued at the net price (the invoiced price less any discount), or at the benchmark if
+   that's higher and the buyer is related.
 3. The same price picks the sale's rate.
 4. A cost is deducted only if its category is named, and only for the land's share, which is nothing
    if it served only other land. Each category's cap applies to that share, and then the overall cap.
@@ -116,6 +132,8 @@ A named category has one line for all that belongs to other land. That includes 
 only other land, even if no other land is listed or it sold nothing.
 
 ## Auditing several statements
+To run the example audit, type this after you've built the command.
+
     tmp/main --audit examples/audit.json
 
 ```
@@ -165,6 +183,9 @@ nothing, and meets later charges. Daily interest is one day's, at the rate on `a
 - a due date is before the last day of its period, or a due date or a payment is after `as_at`;
 - the rates' dates don't rise, or no rate has started by the earliest due date; or
 - a total is too large.
+
+**Check the years in your dates.** A mistyped year in a due date or a payment, unless it's refused for
+one of those reasons, changes the interest with no warning.
 
 ## Warnings
 Some input might be honest, or might be a mistake. It's taken as entered, with the same figures and
@@ -223,8 +244,24 @@ fn main() {
 }
 ```
 
+There are two things to watch for in your own code.
+- `json.decode` drops a misspelled cap with no warning, so too much may be deducted. `read_case` and
+  `read_audit` refuse it.
+- `describe` and `describe_warning` pass on a line break in a name, so a name could forge a line of
+  what you print. The reports don't: they show U+FFFD in its place.
+
 ## What's proved, and what's tested
-**Proved,** for every case that `recalculate` is given:
+A rule that's *proved* holds for every input, and one that's *tested* has been tried on some. The three
+rules in [the brief](SPEC.md) are proved, for a case and for each statement in an audit:
+1. **A sale to a related company is never valued below its benchmark,** whatever its discount.
+2. **Only deductions named in the agreement reduce the royalty, and the minimum payment still holds.**
+   A sale's discount and an audit's recouping aren't deductions, and the minimum holds after those too.
+3. **The listed differences add up exactly to the gap between the two figures.**
+
+The lists below give the rest. To check it all, run `stet prove --thorough`, and then
+`stet test --thorough --scripts`.
+
+**These are proved** for every case that `recalculate` is given:
 - It gives a figure for any case that's complete and [not too large](#the-limits-on-size). A case is
   *complete* if:
   - each area is in just one list, and no sale id is repeated;
@@ -235,10 +272,9 @@ fn main() {
 - It refuses every incomplete case, and the reason that it gives is true of the case.
 - It always ends, and doesn't crash unless the machine runs out of memory.
 
-**Proved,** of [the amount owed](#how-its-worked-out):
-- A sale to a related company is never valued below the benchmark for its product and month,
-  whatever its discount. That holds for the land's part, and for the whole sale, whose value sets the
-  land's share of costs.
+**These are proved** of [the amount owed](#how-its-worked-out):
+- Rule 1 goes by the benchmark for the sale's product and month. It holds for the land's part, and
+  for the whole sale, whichever land it came from, since that value sets the land's share of costs.
 - Royalty is paid on exactly the quantity from the agreement's land, at the price in step 2 and the
   product's rate for that price. A higher price in step 2 never gets a lower rate.
 - The deductions are exactly those of step 4, but never more than the company claimed, or than the
@@ -249,8 +285,7 @@ fn main() {
 - What's owed is the sales' royalty less those deductions, as in step 5, or else the minimum payment
   if that's more. Each rounding is the one that NOTES.md gives.
 
-**Proved,** of the bridge:
-- The listed differences add up exactly to the gap between the two figures.
+**These are proved** of the bridge:
 - Each of these mistakes has one line, with its reason, its figures, and the amount by which
   correcting it moves the royalty. The only other lines are for a top-up to the minimum.
   - A sale was left out, or was counted though none of it came from the land.
@@ -258,14 +293,13 @@ fn main() {
   - Too much was deducted, in one category or in all. Each reason for that has its own line, which
     costs in the same category share. Claiming too little isn't counted as a mistake.
   - The company's figure doesn't follow from its own workings, however many slips are behind that.
-- A company that used the invoiced price less the discount gets no line for that sale's price, unless
-  the buyer is related and paid less than the benchmark. This is proved for any case that's complete
-  and not too large.
+- A company that used the net price gets no line for that sale's price, unless the buyer is related
+  and that price is below the benchmark. This is proved for any case that's complete and not too large.
 - The bridge is empty if the statement is correct and needs no top-up, and only then. A correct
   statement with a top-up has only the two lines for that. "Correct" means to the cent, rounded and
   with its deductions spread as ours are (see the terms above).
 
-**Proved,** for every audit that `examine` is given:
+**These are proved** for every audit that `examine` is given:
 - It refuses one that has any of the first four faults under "Refusals". So no statement falls due
   before the last day of its period.
 - The reason for a refusal is true of the audit, unless it's that a total is too large, which is only
@@ -274,7 +308,7 @@ fn main() {
   [not too large](#the-limits-on-size).
 - It always ends, and doesn't crash unless the machine runs out of memory.
 
-**Proved,** of an audit's findings:
+**These are proved** of an audit's findings:
 - Each statement is first worked out as a single case, with its own minimum and with the company's
   recouping added back. The rules for a case hold for that result, and then we take off our recouping.
 - No top-up is recouped twice or too late, and each statement recoups all that it can.
@@ -286,8 +320,8 @@ fn main() {
 - Only overdue royalty earns interest, and interest never does. A company that had paid all that we
   find it owed, by each due date, is charged none.
 
-**Proved,** of the [warnings](#warnings): a case or an audit has each warning just when its rule says,
-with the right period, entry and count. They're found from the finished figures, and can't change them.
+**It's proved** that a case or an audit has each [warning](#warnings) just when its rule says, with the
+right period, entry and count. Warnings are found from the finished figures, and can't change them.
 
 **Where the proofs stop.** They go from a `Case` to a `Recalculation`, from an `Audit` to its
 `Findings`, and from those to the warnings. They show that the code follows our reading of the brief,
@@ -299,21 +333,24 @@ particular:
   give the same whole mine's bill as their `whole_mine_cost`, the land can bear its share of it twice.
 - Recouping counts only the top-ups of the statements that are in the audit.
 
-**Only tested:** reading the file, the printed reports, the wording of reasons, refusals and warnings,
-the exit codes, the order of the cost categories, that the warnings are in order and each is given
-once, that each line's amount has the sign that its reason suggests, and that what a line says of a
-cost is true of the case. The printed totals, costs, bridge amounts and warnings are checked on
-generated cases, and a script adds up the printed bridge for 100,000 sales. Another checks the printed
-account of 120,000 statements.
+**These are only tested:**
+- reading the file, the printed reports and the exit codes;
+- the wording of reasons, refusals and warnings;
+- the order of the cost categories, and that the warnings are in order and each is given once;
+- that each line's amount has the sign that its reason suggests; and
+- that what a line says of a cost is true of the case.
+
+The printed totals, costs, bridge amounts and warnings are checked on generated cases, and a script
+adds up the printed bridge for 100,000 sales. Another checks the printed account of 120,000 statements.
 
 In case a claim misstates a rule, the workings, the amount owed and each line of the bridge are also
 compared with a separate model. Its generated cases have several products, months, areas and rate
 scales, discounts, and both kinds of cap. Recouping is compared with a model that keeps each credit
 apart, and the account with one that goes through the calendar a day at a time.
 
-**Checked at run time,** as a case or an audit is read or built: the range of each number, the order
-of each rate scale, that each date exists, that each sale has a source, and that an audit has a
-statement.
+**These are checked at run time,** as a case or an audit is read or built: the range of each number,
+the order of each rate scale, that each date exists, that each sale has a source, and that an audit
+has a statement.
 
 ### The limits on size
 "Not too large" means within these limits.
