@@ -62,7 +62,7 @@ spec fn Bridge.has_moved(self, before: Bridge, value: Int, gross: Int, deduction
 // No total passes this while the sales are corrected.
 pub spec fn peak_cents(sold: [ValuedSale]) -> Int { sold.sum(sale => peak_of(sale)) }
 
-spec fn peak_of(sale: ValuedSale) -> Int {
+pub spec fn peak_of(sale: ValuedSale) -> Int {
   // Partway through, the sale has our quantity and the company's price.
   halfway =
     amounts.worth_cents((sale.on_land?.quantity else 0).units, sale.as_reported?.price else 0)

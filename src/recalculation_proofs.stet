@@ -39,4 +39,11 @@ proof fn are_within_peak(valued: [ValuedSale], case: Case) {
   claim valued.sum(sale => sale.royalty()) <= valued.sum(sale => sale.land_value()) <= whole
   claim whole.units == case.sales.sum(sale => sale.whole_cents(case.benchmarks))
   claim whole.units <= peak and bridge.peak_cents(valued) <= peak
+
+  // Going sale by sale keeps this quick, which matters in a caller's project too.
+  prove every i in 0..valued.size {
+    bridge.peak_of(valued[i]) <= case.sales[i].peak_cents(case.benchmarks)
+  } by {
+    prove (valued[i].on_land?.quantity else 0).units <= case.sales[i].whole_units()
+  }
 }
