@@ -226,6 +226,8 @@ For an `Audit`, call `examine`, which returns its `Findings` or fails with an `A
 Read JSON with `read_case` or `read_audit`, which fail with the command's own refusals.
 [royalty.stet](royalty.stet) lists all that you can use.
 
+This program prints what a case owes, and why. Its project's limits need the line `may read case.json`.
+
 ```stet
 import io
 import council/royalty
